@@ -1,0 +1,56 @@
+// A mine is a real history, and the workings that the miners have dug in it.
+import ../geology/event { Event, shaft_x }
+import ../geology/hills { Hills }
+import ../geology/history { grain_at, rock_at }
+import ../geology/point { Point, cliff_width }
+import ../geology/rock { Rock, seam_level }
+import ./path { cell }
+import ./workings { Workings }
+
+// Only `survey` can make one, so no generator can hand the player a seam that's out of reach.
+pub type Mine {
+  pub readonly events: List<Event>,
+  pub readonly workings: Workings,
+  pub readonly lost_seam: List<Point>,
+}
+  // The old tunnel is in the seam all the way, and ends at a wall of some other stone.
+  claim every at in @workings.tunnel { rock_at(@events, at) == Rock.seam }
+  claim is_other_stone(rock_at(@events, next_east(@workings.face())))
+  // The seam goes on somewhere else, within the final tunnel's reach.
+  claim not @lost_seam.is_empty()
+  claim every at in @lost_seam {
+    @workings.can_reach(at) and @workings.is_lost_seam(@events, at)
+  }
+
+fn next_east(at: Point) -> Point { Point { x: at.x + cell, y: at.y } }
+
+fn is_other_stone(rock: Rock?) -> Bool { rock is not none and rock != Rock.seam }
+
+// Sends miners into a history. It's none unless they lose the seam and could tunnel to it again.
+pub fn survey(events: [Event], hills: Hills) -> Mine? {
+  claim if result is some(mine) { mine.events == events }
+
+  tunnel = follow_seam(events, hills)
+  if tunnel.is_empty() { return none }
+  workings = Workings { hills, tunnel }
+  if not is_other_stone(rock_at(events, next_east(workings.face()))) { return none }
+  lost_seam = workings.targets(events)
+  if lost_seam.is_empty() { return none }
+  Mine { events, workings, lost_seam }
+}
+
+fn follow_seam(events: [Event], hills: Hills) -> List<Point> {
+  claim every at in result { rock_at(events, at) == Rock.seam }
+
+  var tunnel = List<Point>()
+  var at = Point { x: shaft_x, y: seam_level }
+  while hills.cover(at) and rock_at(events, at) == Rock.seam {
+    tunnel.push(at)
+    grain = grain_at(events, at) else panic("the seam is here")
+
+    // The miners steer for the middle of the seam.
+    at = path.snap(next_east(Point { ..at, y: at.y + seam_level - grain.origin.y }))
+  }
+
+  tunnel
+}

@@ -1,0 +1,56 @@
+import ../geology/point { meter }
+
+const ground = Hills { summit: 0, knoll: 0 }
+
+fn at(x: Int, y: Int) -> Point { Point { x: x * meter, y: y * meter } }
+
+// The seam stops at 200 m, and goes on 30 m lower.
+fn dropped() -> Mine {
+  survey([:fault(200_00, 0, -30_00)], ground) else panic("it's in reach")
+}
+
+test "the miners follow the seam as far as the fault" {
+  expect dropped().workings.tunnel == path.between(at(40, 100), at(200, 100))
+}
+
+test "they follow it over a fold" {
+  events: List<Event> = [:fold(140_00, 20_00, 200_00), :fault(240_00, 0, -30_00)]
+  mine = survey(events, ground) else panic("it's in reach")
+  expect mine.workings.tunnel_at(140 * meter) == at(140, 140)
+  expect mine.workings.face() == at(240, 100)
+}
+
+test "the lost seam is listed as far as a tunnel can go" {
+  // 74 m across and 30 m down is 79.8 m.
+  expect dropped().lost_seam == List.filled_by(74, i => at(201 + i, 70))
+}
+
+test "a history is refused if the seam never ends" {
+  expect survey([], ground) is none
+  expect survey([:tilt(5_0)], ground) is none
+}
+
+test "a history is refused if the seam has gone too far, or has been worn away" {
+  expect survey([:fault(200_00, 0, -70_00)], ground) is not none
+  expect survey([:fault(200_00, -45_0, -70_00)], ground) is none
+  expect survey([:fault(200_00, 0, 40_00), :erosion(120_00), :flood(130_00)], ground) is none
+}
+
+test "a history is refused if the seam ends in the open air, or isn't at the shaft" {
+  expect survey([:erosion(110_00), :fault(200_00, 0, -30_00)], ground) is none
+  expect survey([:fault(10_00, 0, -30_00)], ground) is none
+}
+
+test "a tunnel strikes if it crosses the lost seam, or its chamber touches it" {
+  mine = dropped()
+  expect mine.workings.strikes(mine.events, at(230, 70))
+  expect mine.workings.strikes(mine.events, at(230, 50))
+  expect mine.workings.strikes(mine.events, at(230, 75))
+  expect not mine.workings.strikes(mine.events, at(230, 77))
+}
+
+test "the seam that the miners already have isn't a strike" {
+  mine = dropped()
+  expect not mine.workings.strikes(mine.events, at(150, 100))
+  expect not mine.workings.strikes(mine.events, at(230, 100))
+}
