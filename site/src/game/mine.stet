@@ -2,8 +2,9 @@
 import ../geology/event { Event, shaft_x }
 import ../geology/hills { Hills }
 import ../geology/history { grain_at, rock_at }
-import ../geology/point { Point, cliff_width }
+import ../geology/point { Point, cliff_width, meter }
 import ../geology/rock { Rock, seam_level }
+import ./core { perfect }
 import ./path { cell }
 import ./workings { Workings }
 
@@ -21,6 +22,20 @@ pub type Mine {
   claim every at in @lost_seam {
     @workings.can_reach(at) and @workings.is_lost_seam(@events, at)
   }
+
+// How much of the whole cliff a theory gets right, on the same scale as a core's agreement.
+pub fn Mine.likeness(self, theory: [Event]) -> Int {
+  var tried = 0, right = 0
+  for x in meter..cliff_width by 3 * meter {
+    for y in meter..@workings.hills.height_at(x) by 3 * meter {
+      at = Point { x, y }
+      tried += 1
+      if rock_at(theory, at) == rock_at(@events, at) { right += 1 }
+    }
+  }
+
+  right * perfect / tried
+}
 
 fn next_east(at: Point) -> Point { Point { x: at.x + cell, y: at.y } }
 

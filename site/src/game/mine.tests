@@ -54,3 +54,13 @@ test "the seam that the miners already have isn't a strike" {
   expect not mine.workings.strikes(mine.events, at(150, 100))
   expect not mine.workings.strikes(mine.events, at(230, 100))
 }
+
+test "a theory's likeness is the share of the cliff that it has right" {
+  mine = dropped()
+  expect mine.likeness(mine.events) == perfect
+
+  // This has the west half right, and only granite in the east.
+  half =
+    mine.likeness([:fault(200_00, 0, 70_00), :fault(200_00, 0, 70_00), :fault(200_00, 0, 70_00)])
+  expect 49_00 <= half <= 51_00
+}
