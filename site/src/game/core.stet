@@ -18,8 +18,8 @@ pub fn cut(name: Str, events: [Event], path: [Point]) -> Core {
   Core { name, samples: path.map(at => Sample { at, rock: rock_at(events, at) }) }
 }
 
-pub fn Core.is_cut_from(self, events: [Event]) -> Bool {
-  @samples.all(sample => sample.agrees_with(events))
+pub spec fn Core.is_cut_from(self, events: [Event]) -> Bool {
+  every sample in @samples { sample.rock == rock_at(events, sample.at) }
 }
 
 pub fn Sample.agrees_with(self, events: [Event]) -> Bool { @rock == rock_at(events, @at) }

@@ -1,0 +1,128 @@
+// One attempt on one mine: the cores so far, and the final tunnel once it's been dug.
+import ../geology/event { Event }
+import ../geology/point { Point, meter }
+import ./core { Core, close_enough }
+import ./hole { Hole }
+import ./mine { Mine }
+import ./path
+
+// The shaft, the old tunnel and the wall are there to read before any hole is drilled.
+pub const given_cores = 3
+
+const wall_probe = 10 * meter
+
+// The theory is kept as it stood when the tunnel was dug, since the cliff gives the answer away.
+pub data Ending { theory: List<Event>, target: Point }
+
+pub type Expedition {
+  pub readonly mine: Mine,
+  pub readonly allowance: Size,
+  pub readonly holes: List<Hole>,
+  pub readonly cores: List<Core>,
+  pub readonly ending: Ending?,
+}
+  // Every core is cut from the mine's one history.
+  claim every core in @cores { core.is_cut_from(@mine.events) }
+  claim @holes.size <= @allowance and @cores.size == given_cores + @holes.size
+
+pub fn Expedition.new(take mine: Mine, allowance: Size) -> Expedition {
+  workings = mine.workings
+  face = workings.face()
+  wall = Point { ..face, x: face.x + path.cell }
+  cores: List<Core> = [
+    core.cut("Shaft", mine.events, path.between(workings.shaft_top(), workings.tunnel[0])),
+    core.cut("Tunnel", mine.events, workings.tunnel),
+    core.cut("Wall", mine.events, path.between(wall, Point { ..face, x: face.x + wall_probe })),
+  ]
+  Expedition { mine, allowance, holes: [], cores, ending: none }
+}
+
+pub fn Expedition.holes_left(self) -> Size { @allowance - @holes.size }
+
+pub fn Expedition.can_drill(self, hole: Hole) -> Bool {
+  @ending is none
+    and @holes_left() > 0
+    and not @holes.has(hole)
+    and hole.is_possible(@mine.workings)
+}
+
+pub fn Expedition.drill(edit self, hole: Hole) -> Bool {
+  claim result == old @can_drill(hole)
+  claim if result { @holes == old @holes + [hole] } else { identical(self, old self) }
+  claim identical(@mine, old @mine) and @cores[..old @cores.size] == old @cores
+  claim if old @ending is not none { identical(self, old self) }
+
+  if not @can_drill(hole) { return false }
+  route = path.between(hole.collar(@mine.workings), hole.tip(@mine.workings))
+  @cores.push(core.cut("Core {letter(@holes.size)}", @mine.events, route))
+  @holes.push(hole)
+  true
+}
+
+pub fn letter(index: Size) -> Text { "{Char(u8('A' + index))}" }
+
+// The miners will only dig to a place where the theory puts the lost seam.
+pub fn Expedition.can_dig(self, theory: [Event], target: Point) -> Bool {
+  @ending is none
+    and @mine.workings.can_reach(target)
+    and @mine.workings.is_lost_seam(theory, target)
+}
+
+pub fn Expedition.dig(edit self, theory: [Event], target: Point) -> Bool {
+  claim result == old @can_dig(theory, target)
+  claim if result { @ending == Ending { theory, target } } else { identical(self, old self) }
+  claim identical(@mine, old @mine) and @cores == old @cores
+
+  // There's only one final tunnel.
+  claim if old @ending is not none { identical(self, old self) }
+
+  if not @can_dig(theory, target) { return false }
+  @ending = Ending { theory, target }
+  true
+}
+
+pub data Verdict { has_struck: Bool, cores_matched: Size, core_count: Size, likeness: Int }
+
+pub fn Expedition.verdict(self) -> Verdict? {
+  ending = try @ending
+  Verdict {
+    has_struck: @mine.workings.strikes(@mine.events, ending.target),
+    cores_matched: @cores.count(core => core.is_matched_by(ending.theory)),
+    core_count: @cores.size,
+    likeness: @mine.likeness(ending.theory),
+  }
+}
+
+pub fn Verdict.explains_cores(self) -> Bool { @cores_matched == @core_count }
+
+pub fn Verdict.explains_cliff(self) -> Bool { @likeness >= close_enough }
+
+pub fn Verdict.stars(self) -> Size {
+  [@has_struck, @explains_cores(), @explains_cliff()].count(is_earned => is_earned)
+}
+
+// Wherever two cores pass through the same cell, they show the same rock.
+pub proof fn crossing_cores_agree(expedition: Expedition) {
+  claim every first in expedition.cores {
+    every second in expedition.cores {
+      every a in first.samples {
+        every b in second.samples {
+          if a.at == b.at { a.rock == b.rock }
+        }
+      }
+    }
+  }
+}
+
+// Every mine can be won. The real history matches all the cores, the miners will dig where it
+// says, and that tunnel strikes the seam.
+pub proof fn the_truth_wins(expedition: Expedition) {
+  require expedition.ending is none
+
+  spec mine = expedition.mine
+  claim every core in expedition.cores { core.agreement(mine.events) == 100_00 }
+  claim not mine.lost_seam.is_empty()
+  claim every target in mine.lost_seam {
+    expedition.can_dig(mine.events, target) and mine.workings.strikes(mine.events, target)
+  }
+}

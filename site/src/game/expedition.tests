@@ -1,0 +1,75 @@
+import ../geology/hills { Hills }
+import ../geology/rock { Rock }
+import ./chapter { Chapter }
+import ./generator
+
+const truth: List<Event> = [:fault(200_00, 0, -30_00)]
+
+fn at(x: Int, y: Int) -> Point { Point { x: x * meter, y: y * meter } }
+
+fn from_surface(x: Int, bearing: Int = 0) -> Hole { Hole { rig: :surface, x: x * meter, bearing } }
+
+fn started() -> Expedition {
+  Expedition(mine.survey(truth, Hills { summit: 0, knoll: 0 }) else panic("it's in reach"), 2)
+}
+
+test "the shaft, the tunnel and the wall are there from the start" {
+  cores = started().cores
+  expect cores.map(core => core.name) == ["Shaft", "Tunnel", "Wall"]
+  expect cores[1].samples.all(sample => sample.rock == Rock.seam)
+  expect cores[2].samples.map(sample => sample.rock) == List.filled(20, some(Rock.sandstone))
+}
+
+test "holes run out, and one that's asked for twice is drilled once" {
+  var expedition = started()
+  expect expedition.drill(from_surface(250))
+  expect not expedition.drill(from_surface(250))
+  expect not expedition.drill(Hole { rig: :tunnel, x: 300_00, bearing: 0 })
+  expect expedition.drill(from_surface(300))
+  expect not expedition.drill(from_surface(350))
+  expect expedition.cores[3..].map(core => core.name) == ["Core A", "Core B"]
+}
+
+test "holes that cross do meet, and agree there" (seed: u8, west: u8, east: u8) {
+  var expedition = Expedition(generator.generate(:deep, seed), 2)
+  expect expedition.drill(from_surface(150 + west % 40, bearing: 25 + west % 30))
+  expect expedition.drill(from_surface(220 + east % 40, bearing: -25 - east % 30))
+  second = Map.of(expedition.cores[4].samples, sample => (sample.at, sample.rock))
+  shared = expedition.cores[3].samples.filter(sample => second.has(sample.at))
+  expect not shared.is_empty()
+  expect shared.all(sample => second.get(sample.at) == some(sample.rock))
+}
+
+test "the tunnel has to end in reach, on the theory's seam" {
+  var expedition = started()
+  expect not expedition.dig(truth, at(230, 90))
+  expect not expedition.dig(truth, at(275, 70))
+  expect not expedition.dig(truth, at(190, 100))
+  expect expedition.dig(truth, at(274, 70))
+}
+
+test "nothing can be drilled or dug after the final tunnel" {
+  var expedition = started()
+  expect expedition.verdict() is none
+  expect expedition.dig([], at(230, 100))
+  expect not expedition.dig(truth, at(230, 70))
+  expect not expedition.drill(from_surface(250))
+  expect expedition.verdict()?.stars() == 0
+}
+
+test "a theory that's a little out strikes the seam, but doesn't match the core" {
+  var expedition = started()
+  expect expedition.drill(from_surface(250))
+  expect expedition.dig([:fault(200_00, 0, -35_00)], at(230, 65))
+  verdict = expedition.verdict() else panic("it's over")
+  expect verdict.has_struck and verdict.cores_matched == 3 and verdict.core_count == 4
+  expect not verdict.explains_cores()
+}
+
+test "the real history earns three stars in every chapter" {
+  found = generator.generate(each(Chapter.all), 3)
+  var expedition = Expedition(found, 1)
+  expect expedition.drill(from_surface(260, bearing: -10))
+  expect expedition.dig(found.events, found.lost_seam[0])
+  expect expedition.verdict()?.stars() == 3
+}
