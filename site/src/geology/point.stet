@@ -10,6 +10,8 @@ pub const cliff_height = 240 * meter
 // x runs east from the cliff's west edge, and y runs up from its foot.
 pub data Point { x: Int, y: Int }
 
+pub fn Point.moved(self, east: Int, up: Int) -> Point { Point { x: @x + east, y: @y + up } }
+
 pub fn Point.is_in_cliff(self) -> Bool { 0 <= @x <= cliff_width and 0 <= @y <= cliff_height }
 
 pub fn Point.squared_distance(self, other: Point) -> Int {

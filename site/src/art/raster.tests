@@ -1,0 +1,25 @@
+// At this width a pixel is two meters across.
+const width = 200
+
+fn pixel(pixels: [u8], x: Int, y: Int) -> List<u8> {
+  at = 4 * ((240 - y) / 2 * width + x / 2)
+  pixels[at..at + 4].map(byte => byte)
+}
+
+fn is_gold(color: [u8]) -> Bool { color[0] > 220 and color[1] > 160 and color[2] < 60 }
+
+test "the seam is painted where the history puts it" {
+  pixels = paint([:fault(200_00, 0, -30_00)], width)
+  expect is_gold(pixel(pixels, 100, 100)) and not is_gold(pixel(pixels, 300, 100))
+  expect is_gold(pixel(pixels, 300, 70)) and not is_gold(pixel(pixels, 100, 70))
+}
+
+test "open air is clear, and rock is solid" {
+  pixels = paint([:erosion(150_00)], width)
+  expect pixel(pixels, 100, 160)[3] == 0
+  expect pixel(pixels, 100, 140)[3] == 255
+}
+
+test "any history can be painted" (events: List<Event>) {
+  expect paint(events[..min(events.size, 8)], 20).size == 4 * 20 * 12
+}
