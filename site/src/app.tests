@@ -1,13 +1,17 @@
-import test_tabs { css, open_tab, wait }
+import test_tabs { css }
+import ./helpers { open, shows }
 
-test "the cliff is painted under a blue sky" with test_tabs {
-  tab = open_tab("/")
-  wait(1s)
-  tab.click("Another cliff")
-  sky = tab.color_at(css("canvas"), 500.0, 2.0)
-  expect sky.b > sky.r
+with test_tabs
 
-  // The seam is always 100 m up at the shaft.
-  seam = tab.color_at(css("canvas"), 100.0, 350.0)
-  expect seam.r > 230 and seam.b < 60
+test "the first screen shows the shaft and the wall, and hides the rest" {
+  tab = open()
+  expect shows(tab, 42, 130, :sandstone) and shows(tab, 42, 170, :mudstone)
+  expect shows(tab, 217, 100, :bluestone)
+  expect not shows(tab, 100, 130, :sandstone) and not shows(tab, 300, 56, :seam)
+}
+
+test "the page fits a phone" {
+  tab = open()
+  tab.resize(360, 740)
+  expect not tab.overflows_horizontally(css("html"))
 }

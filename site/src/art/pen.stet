@@ -40,6 +40,11 @@ pub fn Pen.shape(self, points: [Point], color: Str) {
   @context.fill()
 }
 
+pub fn Pen.flood(self, color: Str) {
+  @context.fill_style = color
+  @context.fill_rect(0, 0, @width, @height())
+}
+
 pub fn Pen.disc(self, at: Point, radius: F64, color: Str) {
   @context.begin_path()
   @context.arc(@x(at), @y(at), radius, 0, tau)
@@ -79,4 +84,15 @@ pub fn Pen.faintly(self, opacity: F64, draw: fn()) {
   @context.global_alpha = @context.global_alpha * opacity
   draw()
   @context.restore()
+}
+
+pub fn Pen.mark_radius(self) -> F64 {
+  if @width < 600.0 { 6.0 } else { 9.0 }
+}
+
+// A spot that can be dragged.
+pub fn Pen.knob(self, at: Point) {
+  @disc(at, @mark_radius(), paper)
+  @disc(at, @mark_radius() - 2.0, accent)
+  @disc(at, 2.0, paper)
 }

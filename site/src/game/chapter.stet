@@ -2,10 +2,10 @@
 import ../geology/dial { Kind }
 
 pub table Chapter | title: Str       | holes: Size | first_seed: Int {
-  wall            | "The Wall"       | 3           | 1
-  slope           | "Leaning Ground" | 4           | 1
-  thrust          | "Twice Over"     | 4           | 1
-  gap             | "The Lost Years" | 5           | 1
+  wall            | "The Wall"       | 3           | 3
+  slope           | "Leaning Ground" | 4           | 3
+  thrust          | "Twice Over"     | 4           | 3
+  gap             | "The Lost Years" | 5           | 2
   dike            | "Black Stone"    | 5           | 1
   deep            | "Deep Time"      | 6           | 1
 }

@@ -13,10 +13,12 @@ pub const close_enough = 90_00
 
 pub fn cut(name: Str, events: [Event], path: [Point]) -> Core {
   claim result.is_cut_from(events)
-  claim result.samples.map(sample => sample.at) == path
+  claim result.path() == path
 
   Core { name, samples: path.map(at => Sample { at, rock: rock_at(events, at) }) }
 }
+
+pub fn Core.path(self) -> List<Point> { @samples.map(sample => sample.at) }
 
 pub spec fn Core.is_cut_from(self, events: [Event]) -> Bool {
   every sample in @samples { sample.rock == rock_at(events, sample.at) }

@@ -1,0 +1,61 @@
+// The cores, the old tunnel and the drilling rig.
+import browser
+import ../game/core { Core }
+import ../game/expedition { letter }
+import ../game/hole { Hole }
+import ../game/workings { Workings }
+import ../geology/point { Point, meter }
+import ./landscape { sketch }
+import ./pen { Pen, accent, ink, paper }
+import ./ribbon
+
+const core_width = 7 * meter
+const timber = "#b98a52"
+
+// Each core is a narrow window on one picture of the real cliff. The casings all go down first, so
+// that none covers a core that it crosses.
+pub fn draw_cores(pen: Pen, cores: [Core], real_rock: OffscreenCanvas) {
+  outlines = cores.map(core => ribbon.outline(core.path(), 0, core.samples.size - 1, core_width))
+  for outline in outlines { pen.line(outline + [outline[0]], ink, 2.5) }
+  for outline in outlines {
+    pen.trace(outline)
+    pen.within_path(() => pen.picture(real_rock))
+  }
+}
+
+pub fn draw_old_tunnel(pen: Pen, workings: Workings) {
+  pen.line([workings.shaft_top(), workings.tunnel[0]], ink, pen.length(40))
+  draw_gallery(pen, workings.tunnel)
+}
+
+// A dark passage with pit props.
+pub fn draw_gallery(pen: Pen, route: [Point]) {
+  pen.shape(ribbon.outline(route, 0, route.size - 1, 260), ink)
+  for index in 6..route.size by 16 {
+    pen.line(ribbon.outline(route, index, index, 260), timber, pen.length(45))
+  }
+}
+
+pub fn draw_hole_names(pen: Pen, workings: Workings, holes: [Hole]) {
+  for index, hole in holes {
+    at = hole.collar(workings).moved(0, if hole.rig == :surface { 5 * meter } else { 0 })
+    pen.disc(at, pen.mark_radius() + 1.0, ink)
+    pen.disc(at, pen.mark_radius(), paper)
+    pen.label(letter(index), at)
+  }
+}
+
+pub fn draw_plan(pen: Pen, workings: Workings, hole: Hole) {
+  (collar, tip) = (hole.collar(workings), hole.tip(workings))
+  pen.line([collar, tip], paper, 5.0)
+  pen.line([collar, tip], accent, 2.0, dashes: [7.0, 5.0])
+  if hole.rig == :surface { draw_derrick(pen, collar) }
+  pen.knob(collar)
+  pen.knob(tip)
+}
+
+fn draw_derrick(pen: Pen, base: Point) {
+  pen.line(sketch(base, [(-5, 0), (0, 17), (5, 0)]), accent, pen.length(90))
+  pen.line(sketch(base, [(-5, 0), (3, 6), (-3, 6), (2, 11), (-2, 11)]), accent, pen.length(50))
+  pen.shape(sketch(base, [(0, 17), (0, 22), (6, 20)]), "#f0a51a")
+}

@@ -1,0 +1,44 @@
+// Everything that's on the canvas, and the order in which it's drawn.
+import browser
+import ../game/core { Core }
+import ../game/hole { Hole }
+import ../game/workings { Workings }
+import ./diggings
+import ./landscape
+import ./pen { Pen, paper }
+
+// What the pointer can move just now.
+pub type Tool = nothing | rig(Hole)
+
+pub data Scene {
+  workings: Workings,
+  holes: List<Hole>,
+  cores: List<Core>,
+  real_rock: OffscreenCanvas?,
+  tool: Tool,
+}
+
+pub fn Scene.draw(self, pen: Pen) {
+  hills = @workings.hills
+  landscape.draw_sky(pen)
+  landscape.draw_distant_hills(pen, hills)
+  landscape.draw_pithead(pen, hills)
+  landscape.underground(pen, hills, () => @draw_rock(pen))
+  landscape.draw_turf(pen, hills)
+  landscape.draw_rulers(pen)
+  diggings.draw_hole_names(pen, @workings, @holes)
+  @draw_tool(pen)
+}
+
+fn Scene.draw_rock(self, pen: Pen) {
+  pen.flood(paper)
+  if @real_rock is some(image) { diggings.draw_cores(pen, @cores, image) }
+  diggings.draw_old_tunnel(pen, @workings)
+}
+
+fn Scene.draw_tool(self, pen: Pen) {
+  match @tool {
+    :nothing => {}
+    :rig(hole) => diggings.draw_plan(pen, @workings, hole)
+  }
+}

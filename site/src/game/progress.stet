@@ -1,0 +1,14 @@
+// What the player has done at one mine. It holds only their choices, and `resume` puts those
+// through the rules again to get the cores.
+import ./expedition { Expedition }
+import ./hole { Hole }
+import ./mine { Mine }
+
+pub data Progress { holes: List<Hole> = [] }
+
+// Anything that the rules wouldn't have allowed is left out.
+pub fn resume(mine: Mine, allowance: Size, holes: [Hole]) -> Expedition {
+  var resumed = Expedition(mine, allowance)
+  for hole in holes { _ = resumed.drill(hole) }
+  resumed
+}

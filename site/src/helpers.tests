@@ -1,0 +1,58 @@
+// Steps and questions for page tests, in the cliff's own meters.
+//
+// Most tests use the first chapter's first cliff. Its one fault crosses the seam at 211 m, leans
+// 24° east, and has dropped the east side by 44 m. So the lost seam is 56 m up, east of 191 m.
+import test_tabs { BrowserTab, TestColor, css, open_tab, wait }
+import ./art/pigment
+import ./geology/rock { Rock }
+
+pub fn open(address: Str = "/") -> BrowserTab {
+  tab = open_tab(address)
+  tab.set_frame_rate(5)
+  wait(500ms)
+  tab
+}
+
+pub fn pixels(tab: BrowserTab, x: Int, y: Int) -> (F64, F64) {
+  scale = tab.bounding_box(css("canvas")).width / 400.0
+  (F64(x) * scale, F64(240 - y) * scale)
+}
+
+pub fn point(tab: BrowserTab, x: Int, y: Int) {
+  (left, top) = pixels(tab, x, y)
+  tab.point_at(css("canvas"), left, top)
+}
+
+pub fn drag(tab: BrowserTab, route: [(Int, Int)]) {
+  point(tab, route[0].0, route[0].1)
+  tab.pointer_down()
+  for (x, y) in route[1..] { point(tab, x, y) }
+  tab.pointer_up()
+}
+
+pub fn set_meters(tab: BrowserTab, slider: Str, meters: Int) { tab.type(slider, "{meters * 100}") }
+
+pub fn drill_at(tab: BrowserTab, x: Int, bearing: Int = 0) {
+  set_meters(tab, "Rig", x)
+  tab.type("Aim", "{bearing}")
+  tab.click("Drill here")
+  wait(2s)
+}
+
+pub fn readings(tab: BrowserTab) -> List<Text> { tab.texts(css(".reading")) }
+
+pub fn color(tab: BrowserTab, x: Int, y: Int) -> TestColor {
+  (left, top) = pixels(tab, x, y)
+  tab.color_at(css("canvas"), left, top)
+}
+
+// Whether the canvas shows this rock at full strength. Its pattern makes it lighter or darker.
+pub fn shows(tab: BrowserTab, x: Int, y: Int, rock: Rock) -> Bool {
+  seen = color(tab, x, y)
+  wanted = Int(pigment.color_of(rock))
+  (red, green, blue) = (wanted >> 16, (wanted >> 8) & 255, wanted & 255)
+  light = 100 * seen.g / green
+  70 <= light <= 130
+    and (seen.r - min(red * light / 100, 255)).abs() < 12
+    and (seen.b - min(blue * light / 100, 255)).abs() < 12
+}

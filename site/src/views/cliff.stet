@@ -1,0 +1,80 @@
+// The canvas. It draws the scene whenever that changes, and turns the pointer into points of rock.
+import browser
+import ../art/pen { Pen }
+import ../art/plate
+import ../art/scene { Scene, Tool }
+import ../geology/point { Point, cliff_height, cliff_width }
+import ../state/drilling
+import ../state/session
+
+live real_rock = plate.plate(session.mine.events)
+
+live tool: Tool = if drilling.can_drill { :rig(drilling.plan) } else { :nothing }
+
+live shown = Scene {
+  workings: session.workings,
+  holes: session.expedition.holes,
+  cores: drilling.cores,
+  real_rock: @real_rock.image,
+  tool: @tool,
+}
+
+pub view Cliff() {
+  var width = 0
+
+  // The pointer that's dragging. A second finger is ignored until the first one lifts.
+  var held: Int? = none
+
+  task redraw {
+    restart on @shown, @width
+
+    await next_draw()
+    paint(document.element("canvas#cliff"), @shown)
+  }
+
+  <canvas
+    id="cliff"
+    role="img"
+    aria-label="The cliff, cut open from west to east"
+    on.mount={ResizeObserver(_ => @width = element.client_width).observe(element)}
+    on.pointerdown={
+      if event.button != 0 or @held is not none { return }
+      @held = event.id
+      drilling.press(point_under(event), slack_for(event))
+    }
+    on.pointermove={if @held == event.id { drilling.drag(point_under(event), slack_for(event)) }}
+    on.pointerup={if @held == event.id { @held = none }}
+    on.pointercancel={if @held == event.id { @held = none }}
+  ></canvas>
+}
+
+fn paint(canvas: HTMLCanvasElement, scene: Scene) {
+  width = F64(canvas.client_width)
+  pixels = (width * min(window.device_pixel_ratio, 3.0)).round().to_int_clamped()
+  if pixels == 0 { return }
+  if canvas.width != pixels {
+    canvas.width = pixels
+    canvas.height = pixels * cliff_height / cliff_width
+  }
+
+  context = canvas.get_context("2d") else return
+  context.set_transform(F64(pixels) / width, 0.0, 0.0, F64(pixels) / width, 0.0, 0.0)
+  scene.draw(Pen { context, width })
+}
+
+// A drag may leave the canvas, and then this is the nearest point of its edge.
+fn point_under(event: PointerEvent) -> Point {
+  Point {
+    x: to_length(event.x, event).clamp(0, cliff_width),
+    y: (cliff_height - to_length(event.y, event)).clamp(0, cliff_height),
+  }
+}
+
+// How near to something a press has to be. A finger gets more room than a mouse.
+fn slack_for(event: PointerEvent) -> Int {
+  to_length(if event.touch { 22.0 } else { 16.0 }, event)
+}
+
+fn to_length(pixels: F64, event: PointerEvent) -> Int {
+  (pixels * F64(cliff_width) / event.width).round().to_int_clamped(-cliff_width, 2 * cliff_width)
+}
