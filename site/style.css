@@ -4,6 +4,7 @@
 
 /* The page is a hand-colored plate from an old survey, so it's paper in dark mode too. */
 :root {
+  color-scheme: light;
   --paper: #f6efdf;
   --sheet: #fffaf0;
   --ink: #2b2118;
@@ -15,7 +16,7 @@
   --radius: 6px;
 }
 
-body { background: var(--paper); color: var(--ink); }
+html, body { background: var(--paper); color: var(--ink); }
 
 .game { max-width: 1640px; margin: 0 auto; padding: 0 20px 20px; }
 .game > header { display: flex; align-items: center; gap: 8px; min-height: 56px; }
@@ -24,7 +25,7 @@ h1 { margin: 0 auto 0 0; font-size: 1.55rem; font-style: italic; }
 /* The cliff is as wide as it can be while the cores still show below it. */
 main {
   display: grid;
-  grid-template-columns: minmax(0, max(560px, (100dvh - 260px) * 5 / 3)) minmax(330px, 420px);
+  grid-template-columns: minmax(0, max(560px, (100dvh - 260px) * 5 / 3)) 360px;
   grid-template-rows: auto 1fr;
   justify-content: center;
   gap: 10px 20px;
@@ -44,7 +45,7 @@ canvas {
 aside { grid-area: 1 / 2 / 3; display: flex; flex-direction: column; gap: 12px; min-width: 0; }
 aside p, aside h2, aside h3 { margin: 0; }
 aside hgroup { display: grid; gap: 2px; }
-aside hgroup h2 { font-size: 1.45rem; }
+aside hgroup h2 { font-family: var(--font-heading); font-size: 1.5rem; }
 aside hgroup p { color: var(--faded); }
 
 .eyebrow { font-size: 0.72rem; font-weight: 600; letter-spacing: 0.09em; text-transform: uppercase; }
@@ -67,6 +68,36 @@ aside hgroup p { color: var(--faded); }
 .slider { display: grid; grid-template-columns: auto 1fr; gap: 0 8px; margin: 0; font-size: 0.85rem; }
 .slider .reading { color: var(--faded); font-weight: 400; text-align: end; }
 .slider input { grid-column: 1 / -1; width: 100%; margin: 0; }
+
+[role="tablist"] [role="tab"] { flex: 1; justify-content: center; }
+.panel[role="tabpanel"] { margin: -4px 0 0; }
+
+.glyph { flex: none; width: 30px; fill: none; stroke: #8d7a5f; stroke-width: 1.8; stroke-linecap: round; }
+.glyph .cause { stroke: var(--ink); stroke-width: 2.2; }
+
+.palette-of-events { display: grid; grid-template-columns: repeat(3, 1fr); gap: 6px; }
+.palette-of-events button { justify-content: start; gap: 6px; padding-inline: 8px; }
+
+.timeline { display: grid; gap: 4px; }
+.timeline .bookend { color: var(--faded); font-size: 0.78rem; font-style: italic; }
+.step { flex: 1; min-width: 0; }
+.step > header { display: flex; align-items: center; }
+.step .summary { flex: 1; display: flex; align-items: center; justify-content: start; gap: 8px; text-align: start; }
+.summary small { display: block; color: var(--faded); font-size: 0.75rem; line-height: 1.2; }
+.dials { display: grid; padding-top: 4px; }
+.dials .slider { grid-template-columns: 5.2em 1fr; align-items: center; }
+.dials .reading { display: none; }
+.dials .slider input { grid-column: 2; }
+.nothing-yet { padding: 14px; border: 1px dashed var(--rule); border-radius: var(--radius); text-align: center; }
+.caution { color: var(--alarm); font-size: 0.8rem; }
+
+.toolbar { display: flex; gap: 6px; }
+
+/* A long theory scrolls in its panel, so that the cliff stays in sight. */
+@media (min-width: 861px) and (min-height: 600px) {
+  aside { max-height: calc(100dvh - 76px); }
+  .panel { overflow-y: auto; }
+}
 
 /* On a phone the cliff stays in sight while the controls scroll under it. */
 @media (max-width: 860px) {

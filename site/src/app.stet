@@ -1,12 +1,16 @@
 import site
+import widgets/tabs
+import widgets/tooltips
 import ./state/session
+import ./state/stage { Stage }
 import ./views/cliff { Cliff }
 import ./views/drill_panel { DrillPanel }
+import ./views/theory_panel { TheoryPanel }
 
 const config = site.Config { base: "./", wasm: ["site/src/art/raster"] }
 
 view Page() {
-  <div class="game light">
+  <div class="game">
     <header>
       <h1>"The Seam That Vanished"</h1>
     </header>
@@ -18,8 +22,23 @@ view Page() {
           <h2>{session.chapter.title}</h2>
           <p>{session.chapter.story()}</p>
         </hgroup>
-        <div class="panel"><DrillPanel/></div>
+        <tabs.Tabs
+          id="stages"
+          aria-label="Stages"
+          items={Stage.all}
+          selected={stage.current}
+          on.select={stage.go_to(value)}
+        >
+          view label(tab) { {tab.title} }
+        </tabs.Tabs>
+        <tabs.Panel id="stages" class="panel">
+          match stage.current {
+            :drill => <DrillPanel/>
+            :explain => <TheoryPanel/>
+          }
+        </tabs.Panel>
       </aside>
     </main>
+    <tooltips.Tooltips/>
   </div>
 }

@@ -56,3 +56,23 @@ pub fn shows(tab: BrowserTab, x: Int, y: Int, rock: Rock) -> Bool {
     and (seen.r - min(red * light / 100, 255)).abs() < 12
     and (seen.b - min(blue * light / 100, 255)).abs() < 12
 }
+
+pub fn add(tab: BrowserTab, kind: Str) {
+  tab.click("2. Explain")
+  tab.click("Add {kind}")
+}
+
+// Enters a fault through the end of the tunnel. The real one leans 24° and slips -44 m.
+pub fn add_fault(tab: BrowserTab, lean: Int, slip: Int) {
+  add(tab, "Fault")
+  tab.type("Lean", "{lean * 10}")
+  set_meters(tab, "Slip", slip)
+}
+
+pub fn steps(tab: BrowserTab) -> List<Text> { tab.texts(css(".summary")) }
+
+// Whether the canvas has the pale yellow of the seam in the theory.
+pub fn suggests_seam(tab: BrowserTab, x: Int, y: Int) -> Bool {
+  seen = color(tab, x, y)
+  seen.r > 235 and seen.g > 205 and 130 < seen.b < 165
+}

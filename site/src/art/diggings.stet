@@ -3,13 +3,15 @@ import browser
 import ../game/core { Core }
 import ../game/expedition { letter }
 import ../game/hole { Hole }
+import ../game/runs
 import ../game/workings { Workings }
+import ../geology/event { Event }
 import ../geology/point { Point, meter }
 import ./landscape { sketch }
-import ./pen { Pen, accent, ink, paper }
+import ./pen { Pen, accent, alarm, ink, paper }
 import ./ribbon
 
-const core_width = 7 * meter
+const core_width = 8 * meter
 const timber = "#b98a52"
 
 // Each core is a narrow window on one picture of the real cliff. The casings all go down first, so
@@ -20,6 +22,20 @@ pub fn draw_cores(pen: Pen, cores: [Core], real_rock: OffscreenCanvas) {
   for outline in outlines {
     pen.trace(outline)
     pen.within_path(() => pen.picture(real_rock))
+  }
+}
+
+// A red edge runs along each stretch of core that the theory gets wrong.
+pub fn draw_mismatches(pen: Pen, cores: [Core], theory: [Event]) {
+  for core in cores {
+    path = core.path()
+    for run in runs.of(core.samples.map(sample => sample.agrees_with(theory))) {
+      if run.value { continue }
+      pen.shape(
+        ribbon.outline(path, run.start, run.start + run.size - 1, core_width + 5 * meter),
+        alarm,
+      )
+    }
   }
 }
 

@@ -3,9 +3,13 @@ import browser
 import ../game/core { Core }
 import ../game/hole { Hole }
 import ../game/workings { Workings }
+import ../geology/event { Event }
 import ./diggings
 import ./landscape
 import ./pen { Pen, paper }
+
+// The theory is a pale wash, so that it can't be taken for the rock that has really been seen.
+const theory_strength = 0.4
 
 // What the pointer can move just now.
 pub type Tool = nothing | rig(Hole)
@@ -15,6 +19,8 @@ pub data Scene {
   holes: List<Hole>,
   cores: List<Core>,
   real_rock: OffscreenCanvas?,
+  theory: List<Event>,
+  theory_rock: OffscreenCanvas?,
   tool: Tool,
 }
 
@@ -32,6 +38,8 @@ pub fn Scene.draw(self, pen: Pen) {
 
 fn Scene.draw_rock(self, pen: Pen) {
   pen.flood(paper)
+  if @theory_rock is some(image) { pen.faintly(theory_strength, () => pen.picture(image)) }
+  diggings.draw_mismatches(pen, @cores, @theory)
   if @real_rock is some(image) { diggings.draw_cores(pen, @cores, image) }
   diggings.draw_old_tunnel(pen, @workings)
 }

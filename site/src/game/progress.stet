@@ -3,8 +3,9 @@
 import ./expedition { Expedition }
 import ./hole { Hole }
 import ./mine { Mine }
+import ./theory { Step }
 
-pub data Progress { holes: List<Hole> = [] }
+pub data Progress { holes: List<Hole> = [], steps: List<Step> = [] }
 
 // Anything that the rules wouldn't have allowed is left out.
 pub fn resume(mine: Mine, allowance: Size, holes: [Hole]) -> Expedition {

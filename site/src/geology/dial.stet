@@ -3,7 +3,14 @@
 import ./event { Event }
 import ./point { cliff_width, degree, meter }
 
-pub type Kind = tilt | fold | fault | erosion | flood | dike
+pub table Kind | title: Str | meaning: Str {
+  tilt         | "Tilt"     | "Tips all the rock to one side"
+  fold         | "Fold"     | "Squeezes the rock into waves"
+  fault        | "Fault"    | "Breaks the rock, and slides the east side up or down"
+  erosion      | "Erosion"  | "Wears away all the rock above a level"
+  flood        | "Flood"    | "Fills open space with pebbles, and then chalk"
+  dike         | "Dike"     | "Melts a wall of basalt through the rock"
+}
 
 pub table Dial | label: Str   | low: Int     | high: Int   | step: Int {
   angle        | "Angle"      | -15 * degree | 15 * degree | degree / 2

@@ -5,17 +5,25 @@ import ../art/plate
 import ../art/scene { Scene, Tool }
 import ../geology/point { Point, cliff_height, cliff_width }
 import ../state/drilling
+import ../state/notebook
 import ../state/session
+import ../state/stage
 
 live real_rock = plate.plate(session.mine.events)
+live theory_rock = plate.plate(notebook.events)
 
-live tool: Tool = if drilling.can_drill { :rig(drilling.plan) } else { :nothing }
+live tool: Tool = match stage.current {
+  :drill if drilling.can_drill => :rig(drilling.plan)
+  else => :nothing
+}
 
 live shown = Scene {
   workings: session.workings,
   holes: session.expedition.holes,
   cores: drilling.cores,
   real_rock: @real_rock.image,
+  theory: notebook.events,
+  theory_rock: @theory_rock.image,
   tool: @tool,
 }
 
@@ -40,12 +48,20 @@ pub view Cliff() {
     on.pointerdown={
       if event.button != 0 or @held is not none { return }
       @held = event.id
-      drilling.press(point_under(event), slack_for(event))
+      press(point_under(event), slack_for(event))
     }
-    on.pointermove={if @held == event.id { drilling.drag(point_under(event), slack_for(event)) }}
+    on.pointermove={if @held == event.id { drag(point_under(event), slack_for(event)) }}
     on.pointerup={if @held == event.id { @held = none }}
     on.pointercancel={if @held == event.id { @held = none }}
   ></canvas>
+}
+
+fn press(at: Point, slack: Int) {
+  if stage.current == :drill { drilling.press(at, slack) }
+}
+
+fn drag(at: Point, slack: Int) {
+  if stage.current == :drill { drilling.drag(at, slack) }
 }
 
 fn paint(canvas: HTMLCanvasElement, scene: Scene) {

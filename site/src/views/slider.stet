@@ -7,6 +7,7 @@ pub view Slider(
   high: Int,
   step: Int,
   on.slide: Int,
+  on.release,
 ) {
   <label class="slider">
     <span>{label}</span>
@@ -20,6 +21,7 @@ pub view Slider(
       step={step}
       value={amount}
       on.input={on.slide(value)}
+      on.change={on.release()}
     />
   </label>
 }

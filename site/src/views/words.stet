@@ -1,5 +1,7 @@
 // How lengths and directions are put into words.
-import ../geology/point { meter }
+import ../geology/dial { Setting, settings }
+import ../geology/event { Event }
+import ../geology/point { degree, meter }
 
 pub fn meters(length: Int) -> Text { "{(length + meter / 2).floor_div(meter)} m" }
 
@@ -7,15 +9,47 @@ pub fn side(amount: Int) -> Str {
   if amount < 0 { "west" } else { "east" }
 }
 
-pub fn bearing(degrees: Int) -> Text {
-  match degrees.abs() {
+pub fn bearing(turn: Int) -> Text {
+  match turn.abs() {
     0 => "straight down"
-    1..=89 => "down, {degrees.abs()}° {side(degrees)}"
-    90 => "level, {side(degrees)}"
+    1..=89 => "down, {turn.abs()}° {side(turn)}"
+    90 => "level, {side(turn)}"
     180 => "straight up"
-    else => "up, {180 - degrees.abs()}° {side(degrees)}"
+    else => "up, {180 - turn.abs()}° {side(turn)}"
   }
 }
+
+pub fn reading(setting: Setting) -> Text {
+  value = setting.value
+  match setting.dial {
+    :angle if value == 0 => "level"
+    :angle => "east {up_or_down(value)} {degrees(value.abs())}"
+    :crest => "crest at {meters(value)}"
+    :height => "{meters(2 * value)} tall"
+    :wavelength => "{meters(value)} long"
+    :place => "at {meters(value)}"
+    :lean if value == 0 => "upright"
+    :lean => "leans {degrees(value.abs())} {side(value)}"
+    :throw if value == 0 => "no slip"
+    :throw => "east {up_or_down(value)} {meters(value.abs())}"
+    :level => "to {meters(value)}"
+  }
+}
+
+pub fn details(event: Event) -> Text { settings(event).map(reading).join(", ") }
+
+fn up_or_down(amount: Int) -> Str {
+  if amount < 0 { "down" } else { "up" }
+}
+
+fn degrees(angle: Int) -> Text {
+  if angle % degree == 0 { "{angle / degree}°" } else { "{angle / degree}.{angle % degree}°" }
+}
+
+expect details(:tilt(-5)) == "east down 0.5°"
+expect details(:fold(140_00, 8_00, 260_00)) == "crest at 140 m, 16 m tall, 260 m long"
+expect details(:fault(211_00, -24_0, 44_00)) == "at 211 m, leans 24° west, east up 44 m"
+expect details(:fault(211_00, 0, 0)) == "at 211 m, upright, no slip"
 
 expect [0, -20, 90, 150, -180].map(bearing)
   == ["straight down", "down, 20° west", "level, east", "up, 30° east", "straight up"]

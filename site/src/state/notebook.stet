@@ -1,0 +1,77 @@
+// Editing the theory.
+import extra/sortable
+import extra/undo
+import ../game/theory { Step, events_of, most_steps }
+import ../geology/dial { Dial, Kind, turned }
+import ../geology/event { Event }
+import ./session
+
+// The steps as they stand during a drag, which becomes one change to undo when it ends.
+var draft: List<Step>? = none
+var history = undo.History<List<Step>>.new()
+var chosen_id: Int? = none
+
+pub live steps = @draft else session.steps
+pub live events = events_of(@steps)
+pub live chosen = @steps.find_where(step => step.id == @chosen_id)
+pub live has_room = @steps.size < most_steps
+pub live can_undo = @history.can_undo()
+pub live can_redo = @history.can_redo()
+
+pub fn choose(id: Int?) {
+  keep_draft()
+  @chosen_id = id
+}
+
+pub fn add(kind: Kind) {
+  if not @has_room { return }
+  step = Step {
+    id: theory.unused_id(@steps),
+    event: theory.first_guess(kind, session.workings.face()),
+  }
+
+  change(steps => steps.push(step))
+  @chosen_id = step.id
+}
+
+pub fn remove(id: Int) { change(steps => steps.retain(step => step.id != id)) }
+
+pub fn reorder(move: sortable.Move<Int>) {
+  change(steps => move.apply(edit steps, step => step.id))
+}
+
+pub fn turn(dial: Dial, value: Int) {
+  index = @chosen else return
+  draft_event(index, turned(@events[index], dial, value))
+}
+
+fn draft_event(index: Size, event: Event) {
+  var changed = copy @steps
+  changed[index].event = event
+  @draft = changed
+}
+
+pub fn keep_draft() {
+  change(_ => {})
+}
+
+fn change(make_change: fn(edit List<Step>)) {
+  var changed = copy @steps
+  make_change(edit changed)
+  @draft = none
+  if changed == session.steps { return }
+  @history.record(session.steps)
+  session.record_steps(changed)
+}
+
+pub fn step_back() {
+  keep_draft()
+  var restored = copy @steps
+  if @history.undo(edit restored) { session.record_steps(restored) }
+}
+
+pub fn step_forward() {
+  keep_draft()
+  var restored = copy @steps
+  if @history.redo(edit restored) { session.record_steps(restored) }
+}

@@ -1,0 +1,9 @@
+// Which part of the job the panel shows. The player can go back and forth as they like.
+pub table Stage | title: Str {
+  drill         | "1. Drill"
+  explain       | "2. Explain"
+}
+
+pub var current = Stage.drill
+
+pub fn go_to(next: Stage) { @current = next }

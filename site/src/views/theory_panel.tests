@@ -1,0 +1,73 @@
+import test_tabs { BrowserTab, TestColor, css, wait }
+import ../helpers { add, add_fault, color, drill_at, open, set_meters, steps, suggests_seam }
+
+with test_tabs
+
+fn is_marked_wrong(tab: BrowserTab, x: Int, y: Int) -> Bool {
+  color(tab, x, y) == TestColor { r: 0xd8, g: 0x1e, b: 0x3f, a: 255 }
+}
+
+test "the pale rock follows the theory" {
+  tab = open()
+  expect suggests_seam(tab, 330, 100)
+  add_fault(tab, 24, -30)
+  expect steps(tab) == ["1. Fault at 211 m, leans 24° east, east down 30 m"]
+  expect suggests_seam(tab, 330, 70) and not suggests_seam(tab, 330, 100)
+}
+
+test "a core has a red edge just where the theory is wrong" {
+  tab = open()
+  drill_at(tab, 300)
+
+  // The real sandstone is from 74 to 97 m up, and this puts it from 84 to 107.
+  add_fault(tab, 24, -34)
+  expect is_marked_wrong(tab, 305, 78) and not is_marked_wrong(tab, 305, 90)
+  set_meters(tab, "Slip", -44)
+  expect not is_marked_wrong(tab, 305, 78)
+}
+
+test "moving a step changes the order of events" {
+  tab = open()
+  add(tab, "Flood")
+  add(tab, "Erosion")
+  expect tab.count(css(".caution")) == 2
+  expect color(tab, 330, 157).b > 210
+  tab.press_in("Move Erosion", "space")
+  tab.press("up")
+  tab.press("space")
+  wait(1s)
+  expect steps(tab) == ["1. Erosion to 150 m", "2. Flood to 165 m"]
+  expect tab.count(css(".caution")) == 0
+  expect color(tab, 330, 157).b < 190
+}
+
+test "each change is one step to undo and redo" {
+  tab = open()
+  add(tab, "Tilt")
+  tab.type("Angle", "-85")
+  tab.click("Remove 1. Tilt")
+  expect steps(tab).is_empty()
+  tab.click("Undo")
+  expect steps(tab) == ["1. Tilt east down 8.5°"]
+  tab.click("Undo")
+  expect steps(tab) == ["1. Tilt east up 3°"]
+  tab.click("Undo")
+  expect tab.is_disabled("Undo")
+  tab.click("Redo")
+  expect steps(tab) == ["1. Tilt east up 3°"]
+}
+
+test "the sliders change the step that's open, even after an earlier one has gone" {
+  tab = open()
+  for _ in 0..3 { add(tab, "Dike") }
+  tab.click("Adjust 2. Dike")
+  tab.click("Remove 1. Dike")
+  set_meters(tab, "Place", 100)
+  expect steps(tab) == ["1. Dike at 100 m, upright", "2. Dike at 280 m, upright"]
+}
+
+test "a theory holds eight events" {
+  tab = open()
+  for _ in 0..8 { add(tab, "Tilt") }
+  expect tab.is_disabled("Add Fault") and tab.is_visible("A theory has room for 8 events.")
+}
