@@ -11,6 +11,7 @@
   --faded: #665643;
   --rule: #d9ccb1;
   --alarm: #b8122f;
+  --good: #23703a;
   --gold: #e9a400;
   --font-heading: "Iowan Old Style", "Palatino Linotype", Palatino, Georgia, serif;
   --radius: 6px;
@@ -41,6 +42,22 @@ canvas {
   touch-action: none;
   user-select: none;
 }
+
+.caption {
+  position: absolute;
+  top: 5px;
+  left: 50%;
+  translate: -50%;
+  margin: 0;
+  padding: 1px 12px;
+  border-radius: 1em;
+  background: #fffaf0c8;
+  font-size: 0.8rem;
+  white-space: nowrap;
+  pointer-events: none;
+}
+
+.evidence { display: grid; align-content: start; gap: 10px; }
 
 aside { grid-area: 1 / 2 / 3; display: flex; flex-direction: column; gap: 12px; min-width: 0; }
 aside p, aside h2, aside h3 { margin: 0; }
@@ -103,6 +120,7 @@ aside hgroup p { color: var(--faded); }
 @media (max-width: 860px) {
   .game { padding: 0 10px 16px; }
   h1 { font-size: 1.1rem; }
+  .caption { top: 2px; font-size: 0.62rem; }
   main { display: flex; flex-direction: column; }
 }
 

@@ -6,6 +6,7 @@ import ./state/stage { Stage }
 import ./views/cliff { Cliff }
 import ./views/drill_panel { DrillPanel }
 import ./views/theory_panel { TheoryPanel }
+import ./views/tray { Legend, Tray }
 
 const config = site.Config { base: "./", wasm: ["site/src/art/raster"] }
 
@@ -38,6 +39,7 @@ view Page() {
           }
         </tabs.Panel>
       </aside>
+      <div class="evidence"><Legend/><Tray/></div>
     </main>
     <tooltips.Tooltips/>
   </div>

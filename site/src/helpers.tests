@@ -49,12 +49,11 @@ pub fn color(tab: BrowserTab, x: Int, y: Int) -> TestColor {
 // Whether the canvas shows this rock at full strength. Its pattern makes it lighter or darker.
 pub fn shows(tab: BrowserTab, x: Int, y: Int, rock: Rock) -> Bool {
   seen = color(tab, x, y)
-  wanted = Int(pigment.color_of(rock))
-  (red, green, blue) = (wanted >> 16, (wanted >> 8) & 255, wanted & 255)
+  (red, green, blue) = pigment.channels(rock)
   light = 100 * seen.g / green
   70 <= light <= 130
-    and (seen.r - min(red * light / 100, 255)).abs() < 12
-    and (seen.b - min(blue * light / 100, 255)).abs() < 12
+    and (seen.r - min(light * red / 100, 255)).abs() < 12
+    and (seen.b - min(light * blue / 100, 255)).abs() < 12
 }
 
 pub fn add(tab: BrowserTab, kind: Str) {

@@ -15,7 +15,7 @@ table pattern_of(rock: Rock) -> Pattern {
   :seam                                 => :glitter
 }
 
-pub table color_of(rock: Rock) -> u32 {
+table color_of(rock: Rock) -> u32 {
   :granite   => 0xc98f94
   :slate     => 0x56617a
   :greensand => 0x7f9f68
@@ -33,7 +33,11 @@ pub table color_of(rock: Rock) -> u32 {
   :basalt    => 0x25302e
 }
 
-pub fn css_color(rock: Rock) -> Text { "#{Int(color_of(rock)).hex(6)}" }
+// A rock's red, green and blue.
+pub fn channels(rock: Rock) -> (u8, u8, u8) {
+  color = color_of(rock)
+  (u8.wrap(color >> 16), u8.wrap(color >> 8), u8.wrap(color))
+}
 
 // How bright a grain is, in hundredths of its rock's color.
 pub fn brightness(grain: Grain) -> Int {

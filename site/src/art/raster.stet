@@ -40,11 +40,11 @@ fn edge_light(grain: Grain, neighbor: Grain?) -> Int {
 }
 
 fn put(edit pixels: [u8], at: Int, grain: Grain, light: Int) {
-  color = pigment.color_of(grain.rock)
+  (red, green, blue) = pigment.channels(grain.rock)
   scale = pigment.brightness(grain) * light
-  pixels[at] = scaled(u8.wrap(color >> 16), scale)
-  pixels[at + 1] = scaled(u8.wrap(color >> 8), scale)
-  pixels[at + 2] = scaled(u8.wrap(color), scale)
+  pixels[at] = scaled(red, scale)
+  pixels[at + 1] = scaled(green, scale)
+  pixels[at + 2] = scaled(blue, scale)
   pixels[at + 3] = 255
 }
 

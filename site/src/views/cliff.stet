@@ -3,11 +3,14 @@ import browser
 import ../art/pen { Pen }
 import ../art/plate
 import ../art/scene { Scene, Tool }
-import ../geology/point { Point, cliff_height, cliff_width }
+import ../game/log
+import ../geology/history { rock_at }
+import ../geology/point { Point, cliff_height, cliff_width, meter }
 import ../state/drilling
 import ../state/notebook
 import ../state/session
 import ../state/stage
+import ./words
 
 live real_rock = plate.plate(session.mine.events)
 live theory_rock = plate.plate(notebook.events)
@@ -33,6 +36,8 @@ pub view Cliff() {
   // The pointer that's dragging. A second finger is ignored until the first one lifts.
   var held: Int? = none
 
+  var hovered: Point? = none
+
   task redraw {
     restart on @shown, @width
 
@@ -50,10 +55,31 @@ pub view Cliff() {
       @held = event.id
       press(point_under(event), slack_for(event))
     }
-    on.pointermove={if @held == event.id { drag(point_under(event), slack_for(event)) }}
+    on.pointermove={
+      @hovered = point_under(event)
+      if @held == event.id { drag(point_under(event), slack_for(event)) }
+    }
+    on.pointerleave={@hovered = none}
     on.pointerup={if @held == event.id { @held = none }}
     on.pointercancel={if @held == event.id { @held = none }}
   ></canvas>
+  <p class="caption">{caption(@hovered)}</p>
+}
+
+fn caption(hovered: Point?) -> Text {
+  if hovered is some(at) and session.workings.hills.cover(at) { return rock_report(at) }
+  "Bright rock is real. Pale rock is your theory."
+}
+
+fn rock_report(at: Point) -> Text {
+  sample = log.sample_near(drilling.cores, at, 4 * meter)
+    else return "Your theory has {words.rock_name(rock_at(notebook.events, at))} here."
+  guess = rock_at(notebook.events, sample.at)
+  if guess == sample.rock {
+    return "This is {words.rock_name(guess)}, as your theory says."
+  }
+
+  "This is {words.rock_name(sample.rock)}, but your theory has {words.rock_name(guess)}."
 }
 
 fn press(at: Point, slack: Int) {

@@ -2,6 +2,7 @@
 import ../geology/dial { Setting, settings }
 import ../geology/event { Event }
 import ../geology/point { degree, meter }
+import ../geology/rock { Rock }
 
 pub fn meters(length: Int) -> Text { "{(length + meter / 2).floor_div(meter)} m" }
 
@@ -37,6 +38,10 @@ pub fn reading(setting: Setting) -> Text {
 }
 
 pub fn details(event: Event) -> Text { settings(event).map(reading).join(", ") }
+
+pub fn rock_name(rock: Rock?) -> Text { (rock?.title else "Open air").lower_ascii() }
+
+pub fn rock_names(rocks: [Rock]) -> Text { rocks.map(rock => rock_name(rock)).join(", ") }
 
 fn up_or_down(amount: Int) -> Str {
   if amount < 0 { "down" } else { "up" }

@@ -1,0 +1,33 @@
+ol, ul { margin: 0; padding: 0; list-style: none; }
+svg { display: block; width: 100%; height: 12px; shape-rendering: crispEdges; }
+
+.legend { display: grid; grid-template-columns: repeat(auto-fit, minmax(55px, 1fr)); row-gap: 4px; }
+.legend li { margin: 0; color: var(--faded); font-size: 0.66rem; text-align: center; white-space: nowrap; }
+.legend svg { height: 9px; margin-bottom: 1px; }
+
+.tray { display: grid; grid-template-columns: repeat(auto-fill, minmax(160px, 1fr)); gap: 6px; }
+
+.core {
+  margin: 0;
+  padding: 4px 8px 6px;
+  border: 1px solid var(--rule);
+  border-radius: var(--radius);
+  background: var(--sheet);
+  font-size: 0.82rem;
+}
+
+.core header { display: flex; justify-content: space-between; }
+.core p { margin: 3px 0 0; font-size: 0.7rem; line-height: 1.2; }
+
+.agreement { display: flex; align-items: center; gap: 2px; color: var(--alarm); font-weight: 600; }
+.matched .agreement { color: var(--good); }
+
+.strips {
+  display: grid;
+  grid-template-columns: auto 1fr;
+  align-items: center;
+  gap: 2px 6px;
+  color: var(--faded);
+  font-size: 0.66rem;
+  line-height: 1;
+}

@@ -1,0 +1,50 @@
+import test_tabs { css }
+import ../helpers { add_fault, drill_at, open, point }
+
+with test_tabs
+
+test "each core says how much of it the theory gets right" {
+  tab = open()
+  expect tab.texts(css(".core header")) == ["Shaft 100%", "Tunnel 100%", "Wall 0%"]
+
+  // This core has 361 cells, and eight contacts. A meter's error spoils two cells at each.
+  drill_at(tab, 300)
+  add_fault(tab, 24, -43)
+  expect tab.texts(css(".core header"))[3] == "Core A {345 * 100 / 361}%"
+  expect tab.count(css(".core.matched")) == 4
+  tab.type("Slip", "-4100")
+  expect tab.texts(css(".core:not(.matched) header")) == ["Core A {313 * 100 / 361}%"]
+}
+
+test "a core is drawn from its start, above the same path through the theory" {
+  tab = open()
+  wall = ".core:nth-child(3) .strips"
+  expect tab.attribute(css("{wall} svg:first-of-type rect"), "fill") == "rgb(95 143 171)"
+  expect tab.attribute(css("{wall} svg:last-of-type rect"), "fill") == "rgb(255 194 26)"
+
+  // The shaft ends in the seam's top 3 m.
+  expect tab.attribute(css(".core:first-child svg:first-of-type rect:last-of-type"), "width") == "6"
+  expect tab.name_of(css(".core:first-child .strips"))
+    == "Shaft has marl, mudstone, bluestone, sandstone, shale, gold seam"
+}
+
+test "a core that crosses the fault says which beds are missing or repeated" {
+  tab = open()
+
+  // This crosses the fault 125 m up, and goes on in beds that were once 169 m up.
+  drill_at(tab, 222)
+  expect tab.texts(css(".core p")) == ["Repeated: mudstone, bluestone, sandstone"]
+  tab.click("Tunnel, 60 m")
+  drill_at(tab, 200, bearing: 90)
+  expect tab.texts(css(".core:last-child p")) == ["Missing: sandstone, shale"]
+}
+
+test "the caption names the rock under the pointer, and gives away nothing that's hidden" {
+  tab = open()
+  point(tab, 300, 56)
+  expect tab.texts(css(".caption")) == ["Your theory has greensand here."]
+  point(tab, 41, 130)
+  expect tab.texts(css(".caption")) == ["This is sandstone, as your theory says."]
+  point(tab, 218, 100)
+  expect tab.texts(css(".caption")) == ["This is bluestone, but your theory has gold seam."]
+}
