@@ -63,8 +63,7 @@ pub fn draw_hole_names(pen: Pen, workings: Workings, holes: [Hole]) {
 
 pub fn draw_plan(pen: Pen, workings: Workings, hole: Hole) {
   (collar, tip) = (hole.collar(workings), hole.tip(workings))
-  pen.line([collar, tip], paper, 5.0)
-  pen.line([collar, tip], accent, 2.0, dashes: [7.0, 5.0])
+  pen.dashed([collar, tip])
   if hole.rig == :surface { draw_derrick(pen, collar) }
   pen.knob(collar)
   pen.knob(tip)

@@ -96,3 +96,9 @@ pub fn Pen.knob(self, at: Point) {
   @disc(at, @mark_radius() - 2.0, accent)
   @disc(at, 2.0, paper)
 }
+
+// A line that's only planned or supposed.
+pub fn Pen.dashed(self, points: [Point]) {
+  @faintly(0.7, () => @line(points, paper, 4.5))
+  @line(points, accent, 2.0, dashes: [7.0, 5.0])
+}

@@ -1,10 +1,12 @@
 // Everything that's on the canvas, and the order in which it's drawn.
 import browser
 import ../game/core { Core }
+import ../game/grips { Guide }
 import ../game/hole { Hole }
 import ../game/workings { Workings }
 import ../geology/event { Event }
 import ./diggings
+import ./guides
 import ./landscape
 import ./pen { Pen, paper }
 
@@ -12,7 +14,7 @@ import ./pen { Pen, paper }
 const theory_strength = 0.4
 
 // What the pointer can move just now.
-pub type Tool = nothing | rig(Hole)
+pub type Tool = nothing | rig(Hole) | knobs(Guide)
 
 pub data Scene {
   workings: Workings,
@@ -48,5 +50,6 @@ fn Scene.draw_tool(self, pen: Pen) {
   match @tool {
     :nothing => {}
     :rig(hole) => diggings.draw_plan(pen, @workings, hole)
+    :knobs(guide) => guides.draw_guide(pen, guide)
   }
 }

@@ -1,9 +1,11 @@
 // Editing the theory.
 import extra/sortable
 import extra/undo
+import ../game/grips { Knob }
 import ../game/theory { Step, events_of, most_steps }
 import ../geology/dial { Dial, Kind, turned }
 import ../geology/event { Event }
+import ../geology/point { Point }
 import ./session
 
 // The steps as they stand during a drag, which becomes one change to undo when it ends.
@@ -11,9 +13,15 @@ var draft: List<Step>? = none
 var history = undo.History<List<Step>>.new()
 var chosen_id: Int? = none
 
+// A knob that's being dragged, with the theory and the pointer as they were when it was pressed.
+data Grab { knob: Knob, index: Size, events: List<Event>, from: Point }
+
+var grab: Grab? = none
+
 pub live steps = @draft else session.steps
 pub live events = events_of(@steps)
 pub live chosen = @steps.find_where(step => step.id == @chosen_id)
+pub live guide = @chosen.map(index => grips.guide(@events, index, session.workings.face()))
 pub live has_room = @steps.size < most_steps
 pub live can_undo = @history.can_undo()
 pub live can_redo = @history.can_redo()
@@ -45,6 +53,26 @@ pub fn turn(dial: Dial, value: Int) {
   draft_event(index, turned(@events[index], dial, value))
 }
 
+pub fn press(at: Point, slack: Int) {
+  index = @chosen else return
+  knob = @guide?.knobs.min_by(knob => knob.shown_at().distance(at)) else return
+  if knob.shown_at().distance(at) <= slack {
+    @grab = Grab { knob, index, events: @events, from: at }
+  }
+}
+
+pub fn drag(at: Point) {
+  held = @grab else return
+  to = held.knob.at.moved(at.x - held.from.x, at.y - held.from.y)
+  face = session.workings.face()
+  draft_event(held.index, grips.dragged(held.events, held.index, face, held.knob.grip, to))
+}
+
+pub fn drop_draft() {
+  @draft = none
+  @grab = none
+}
+
 fn draft_event(index: Size, event: Event) {
   var changed = copy @steps
   changed[index].event = event
@@ -58,7 +86,7 @@ pub fn keep_draft() {
 fn change(make_change: fn(edit List<Step>)) {
   var changed = copy @steps
   make_change(edit changed)
-  @draft = none
+  drop_draft()
   if changed == session.steps { return }
   @history.record(session.steps)
   session.record_steps(changed)

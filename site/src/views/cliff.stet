@@ -17,6 +17,7 @@ live theory_rock = plate.plate(notebook.events)
 
 live tool: Tool = match stage.current {
   :drill if drilling.can_drill => :rig(drilling.plan)
+  :explain if notebook.guide is some(guide) => :knobs(guide)
   else => :nothing
 }
 
@@ -60,8 +61,16 @@ pub view Cliff() {
       if @held == event.id { drag(point_under(event), slack_for(event)) }
     }
     on.pointerleave={@hovered = none}
-    on.pointerup={if @held == event.id { @held = none }}
-    on.pointercancel={if @held == event.id { @held = none }}
+    on.pointerup={
+      if @held != event.id { return }
+      @held = none
+      notebook.keep_draft()
+    }
+    on.pointercancel={
+      if @held != event.id { return }
+      @held = none
+      notebook.drop_draft()
+    }
   ></canvas>
   <p class="caption">{caption(@hovered)}</p>
 }
@@ -83,11 +92,17 @@ fn rock_report(at: Point) -> Text {
 }
 
 fn press(at: Point, slack: Int) {
-  if stage.current == :drill { drilling.press(at, slack) }
+  match stage.current {
+    :drill => drilling.press(at, slack)
+    :explain => notebook.press(at, slack)
+  }
 }
 
 fn drag(at: Point, slack: Int) {
-  if stage.current == :drill { drilling.drag(at, slack) }
+  match stage.current {
+    :drill => drilling.drag(at, slack)
+    :explain => notebook.drag(at)
+  }
 }
 
 fn paint(canvas: HTMLCanvasElement, scene: Scene) {

@@ -1,5 +1,7 @@
 import test_tabs { BrowserTab, TestColor, css, wait }
-import ../helpers { add, add_fault, color, drill_at, open, set_meters, steps, suggests_seam }
+import ../helpers {
+  add, add_fault, color, drag, drill_at, open, pixels, point, set_meters, steps, suggests_seam,
+}
 
 with test_tabs
 
@@ -70,4 +72,36 @@ test "a theory holds eight events" {
   tab = open()
   for _ in 0..8 { add(tab, "Tilt") }
   expect tab.is_disabled("Add Fault") and tab.is_visible("A theory has room for 8 events.")
+}
+
+test "a knob drags its event, and the whole drag is one step to undo" {
+  tab = open()
+  add(tab, "Fault")
+  drag(tab, [(251, 85), (255, 70), (260, 56)])
+  expect steps(tab) == ["1. Fault at 211 m, upright, east down 44 m"]
+  drag(tab, [(211, 160), (271, 160)])
+  expect steps(tab) == ["1. Fault at 211 m, leans 45° east, east down 44 m"]
+  tab.click("Undo")
+  tab.click("Undo")
+  expect steps(tab) == ["1. Fault at 211 m, upright, east down 15 m"]
+}
+
+test "a drag that misses the knobs changes nothing" {
+  tab = open()
+  add(tab, "Erosion")
+  drag(tab, [(300, 100), (300, 50)])
+  expect steps(tab) == ["1. Erosion to 150 m"]
+}
+
+test "an interrupted drag is taken back, and a second finger doesn't disturb it" {
+  tab = open()
+  add(tab, "Erosion")
+  (x, y) = pixels(tab, 110, 150)
+  tab.finger_down(css("canvas"), x, y)
+  tab.finger_move(css("canvas"), x, pixels(tab, 110, 120).1)
+  tab.finger_down(css("canvas"), x + 200.0, y, finger: 2)
+  tab.finger_move(css("canvas"), x + 200.0, y - 50.0, finger: 2)
+  expect steps(tab) == ["1. Erosion to 120 m"]
+  tab.cancel_touch()
+  expect steps(tab) == ["1. Erosion to 150 m"]
 }
