@@ -108,7 +108,12 @@ aside hgroup p { color: var(--faded); }
 .nothing-yet { padding: 14px; border: 1px dashed var(--rule); border-radius: var(--radius); text-align: center; }
 .caution { color: var(--alarm); font-size: 0.8rem; }
 
-.toolbar { display: flex; gap: 6px; }
+/* The details keep two lines while they change, so that the sliders don't jump under the pointer. */
+.summary[aria-expanded="true"] small { min-height: 2.4em; }
+
+.toolbar { display: flex; align-items: center; gap: 2px; }
+.fit { flex: 1; gap: 3px; margin: 0 10px 0 0; font-size: 0.8rem; }
+.fit progress { width: 100%; }
 
 /* A long theory scrolls in its panel, so that the cliff stays in sight. */
 @media (min-width: 861px) and (min-height: 600px) {

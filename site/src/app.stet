@@ -1,5 +1,6 @@
 import site
 import widgets/tabs
+import widgets/toasts
 import widgets/tooltips
 import ./state/session
 import ./state/stage { Stage }
@@ -8,7 +9,7 @@ import ./views/drill_panel { DrillPanel }
 import ./views/theory_panel { TheoryPanel }
 import ./views/tray { Legend, Tray }
 
-const config = site.Config { base: "./", wasm: ["site/src/art/raster"] }
+const config = site.Config { base: "./", wasm: ["site/src/art/raster", "site/src/game/tuner"] }
 
 view Page() {
   <div class="game">
@@ -41,6 +42,7 @@ view Page() {
       </aside>
       <div class="evidence"><Legend/><Tray/></div>
     </main>
+    <toasts.ToastList/>
     <tooltips.Tooltips/>
   </div>
 }

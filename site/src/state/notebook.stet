@@ -48,6 +48,11 @@ pub fn reorder(move: sortable.Move<Int>) {
   change(steps => move.apply(edit steps, step => step.id))
 }
 
+// Gives each step a new event, in order.
+pub fn set_events(events: [Event]) {
+  change(steps => for i, event in events { steps[i].event = event })
+}
+
 pub fn turn(dial: Dial, value: Int) {
   index = @chosen else return
   draft_event(index, turned(@events[index], dial, value))

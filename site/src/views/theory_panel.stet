@@ -1,8 +1,11 @@
 import icons { Icon }
 import extra/sortable { Sortable }
+import ../game/core { percent, perfect }
 import ../game/theory { Step, most_steps }
+import ../game/tuner
 import ../geology/dial { Kind, kind_of, settings }
 import ../state/notebook
+import ../state/tuning
 import ./glyph { Glyph }
 import ./slider { Slider }
 import ./words
@@ -24,9 +27,32 @@ pub view TheoryPanel() {
   if not notebook.has_room {
     <p class="hint">"A theory has room for {most_steps} events."</p>
   }
+  <Toolbar/>
+  <Timeline/>
+  if not notebook.steps.is_empty() {
+    <p class="hint">
+      "Drag the open event's knobs on the cliff. "
+      "From a fit of {percent(tuner.fit_needed)}%, Fine-tune can polish the numbers for you."
+    </p>
+  }
+}
+
+view Toolbar() {
   <div class="toolbar">
+    <label class="fit">
+      <span>"Fit to the cores: " <b>"{percent(tuning.fit)}%"</b></span>
+      <progress max={perfect} value={tuning.fit}></progress>
+    </label>
     <button
-      class="ghost icon"
+      class="small"
+      disabled={not tuning.can_tune}
+      aria-busy={tuning.fine_tune.running}
+      on.click={tuning.fine_tune()}
+    >
+      "Fine-tune"
+    </button>
+    <button
+      class="ghost icon small"
       aria-label="Undo"
       data-tip="Undo"
       disabled={not notebook.can_undo}
@@ -35,7 +61,7 @@ pub view TheoryPanel() {
       <Icon name={icons.undo_2}/>
     </button>
     <button
-      class="ghost icon"
+      class="ghost icon small"
       aria-label="Redo"
       data-tip="Redo"
       disabled={not notebook.can_redo}
@@ -44,7 +70,6 @@ pub view TheoryPanel() {
       <Icon name={icons.redo_2}/>
     </button>
   </div>
-  <Timeline/>
 }
 
 view Timeline() {

@@ -105,3 +105,31 @@ test "an interrupted drag is taken back, and a second finger doesn't disturb it"
   tab.cancel_touch()
   expect steps(tab) == ["1. Erosion to 150 m"]
 }
+
+test "fine-tuning waits for a good fit, and then finishes the job as one step to undo" {
+  tab = open()
+  drill_at(tab, 300)
+  add(tab, "Fault")
+  expect tab.is_disabled("Fine-tune")
+
+  // The cores get 100, 100, 100 and 86.7%.
+  tab.type("Lean", "240")
+  set_meters(tab, "Slip", -41)
+  expect tab.texts(css(".fit b")) == ["96%"]
+  tab.click("Fine-tune")
+  wait(1s)
+  expect tab.is_visible("Fine-tuning took the fit from 96% to 100%.")
+  expect steps(tab)[0].ends_with("east down 44 m") and tab.is_disabled("Fine-tune")
+  tab.click("Undo")
+  expect steps(tab)[0].ends_with("east down 41 m")
+}
+
+test "fine-tuning doesn't overwrite a change that's made while it works" {
+  tab = open()
+  drill_at(tab, 300)
+  add_fault(tab, 24, -41)
+  tab.click("Fine-tune")
+  tab.click("Remove 1. Fault")
+  wait(1s)
+  expect steps(tab).is_empty() and tab.count(css(".toast")) == 0
+}

@@ -1,0 +1,33 @@
+import ./chapter { Chapter }
+import ./generator
+import ./hole { Hole }
+import ./mine { Mine }
+import ./progress
+
+// Holes that zigzag across the cliff.
+fn drilled(found: Mine, count: Size) -> List<Core> {
+  holes = List.filled_by(count, i => Hole {
+    rig: :surface,
+    x: (130 + 240 * i / (count - 1)) * 100,
+    bearing: if i % 2 == 0 { 20 } else { -20 },
+  })
+
+  progress.resume(found, count, holes).cores
+}
+
+test "a theory that's a little out on every dial is tuned until it explains the cliff" {
+  chapter = each(Chapter.all)
+  found = generator.generate(chapter, chapter.first_seed)
+  cores = drilled(found, chapter.holes)
+  rough = nudged(found.events, nudges(found.events, [2]))
+  tuned = tune(cores, rough)
+  expect fit(cores, tuned) > fit(cores, rough)
+  expect cores.all(core => core.is_matched_by(tuned))
+  expect found.likeness(tuned) >= 90_00
+}
+
+test "a perfect theory is left alone, and so is an empty one" {
+  found = generator.generate(:slope, 1)
+  expect tune(drilled(found, 2), found.events) == found.events
+  expect tune(drilled(found, 2), []) == []
+}
