@@ -12,7 +12,6 @@
   --rule: #d9ccb1;
   --alarm: #b8122f;
   --good: #23703a;
-  --gold: #e9a400;
   --font-heading: "Iowan Old Style", "Palatino Linotype", Palatino, Georgia, serif;
   --radius: 6px;
 }
@@ -89,8 +88,8 @@ aside hgroup p { color: var(--faded); }
 [role="tablist"] [role="tab"] { flex: 1; justify-content: center; }
 .panel[role="tabpanel"] { margin: -4px 0 0; }
 
-.glyph { flex: none; width: 30px; fill: none; stroke: #8d7a5f; stroke-width: 1.8; stroke-linecap: round; }
-.glyph .cause { stroke: var(--ink); stroke-width: 2.2; }
+.thumbnail { flex: none; width: 30px; fill: none; stroke: #8d7a5f; stroke-width: 1.8; stroke-linecap: round; }
+.thumbnail .cause { stroke: var(--ink); stroke-width: 2.2; }
 
 .palette-of-events { display: grid; grid-template-columns: repeat(3, 1fr); gap: 6px; }
 .palette-of-events button { justify-content: start; gap: 6px; padding-inline: 8px; }
@@ -114,6 +113,16 @@ aside hgroup p { color: var(--faded); }
 .toolbar { display: flex; align-items: center; gap: 2px; }
 .fit { flex: 1; gap: 3px; margin: 0 10px 0 0; font-size: 0.8rem; }
 .fit progress { width: 100%; }
+
+.outcome { outline: none; font-family: var(--font-heading); font-size: 1.25rem; }
+.stars, .story ol { display: grid; gap: 4px; margin: 0; padding: 0; list-style: none; }
+.stars li, .story li { display: flex; align-items: center; gap: 8px; margin: 0; }
+.stars svg { display: block; width: 22px; height: 22px; color: #a99877; }
+.stars .earned svg { fill: #ffc21a; color: #8a5d00; }
+.story { display: grid; gap: 4px; }
+.story .eyebrow, .story small { color: var(--faded); }
+.story li { font-size: 0.85rem; line-height: 1.2; }
+.story small { font-size: 0.75rem; }
 
 /* A long theory scrolls in its panel, so that the cliff stays in sight. */
 @media (min-width: 861px) and (min-height: 600px) {

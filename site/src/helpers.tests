@@ -75,3 +75,10 @@ pub fn suggests_seam(tab: BrowserTab, x: Int, y: Int) -> Bool {
   seen = color(tab, x, y)
   seen.r > 235 and seen.g > 205 and 130 < seen.b < 165
 }
+
+pub fn dig(tab: BrowserTab) {
+  tab.click("3. Tunnel")
+  tab.click("Dig the final tunnel")
+  tab.click("Dig")
+  wait(5s)
+}

@@ -1,7 +1,7 @@
 // The cores, the old tunnel and the drilling rig.
 import browser
 import ../game/core { Core }
-import ../game/expedition { letter }
+import ../game/expedition { given_cores, letter }
 import ../game/hole { Hole }
 import ../game/runs
 import ../game/workings { Workings }
@@ -52,9 +52,13 @@ pub fn draw_gallery(pen: Pen, route: [Point]) {
   }
 }
 
-pub fn draw_hole_names(pen: Pen, workings: Workings, holes: [Hole]) {
-  for index, hole in holes {
-    at = hole.collar(workings).moved(0, if hole.rig == :surface { 5 * meter } else { 0 })
+// A borehole's letter is at its far end, since several may start from one spot.
+pub fn draw_names(pen: Pen, cores: [Core]) {
+  (shaft, tunnel) = (cores[0].samples, cores[1].samples)
+  pen.label("shaft", shaft[shaft.size / 8].at.moved(8 * meter, 0), align: :left)
+  pen.label("old tunnel", tunnel[tunnel.size / 3].at.moved(0, -12 * meter))
+  for index, core in cores[given_cores..] {
+    at = core.samples[core.samples.size - 1].at
     pen.disc(at, pen.mark_radius() + 1.0, ink)
     pen.disc(at, pen.mark_radius(), paper)
     pen.label(letter(index), at)

@@ -5,7 +5,9 @@ import ../game/grips { Guide }
 import ../game/hole { Hole }
 import ../game/workings { Workings }
 import ../geology/event { Event }
+import ../geology/point { Point }
 import ./diggings
+import ./finale { Finale }
 import ./guides
 import ./landscape
 import ./pen { Pen, paper }
@@ -14,16 +16,16 @@ import ./pen { Pen, paper }
 const theory_strength = 0.4
 
 // What the pointer can move just now.
-pub type Tool = nothing | rig(Hole) | knobs(Guide)
+pub type Tool = nothing | rig(Hole) | knobs(Guide) | target(Point?)
 
 pub data Scene {
   workings: Workings,
-  holes: List<Hole>,
   cores: List<Core>,
   real_rock: OffscreenCanvas?,
   theory: List<Event>,
   theory_rock: OffscreenCanvas?,
   tool: Tool,
+  finale: Finale?,
 }
 
 pub fn Scene.draw(self, pen: Pen) {
@@ -34,15 +36,23 @@ pub fn Scene.draw(self, pen: Pen) {
   landscape.underground(pen, hills, () => @draw_rock(pen))
   landscape.draw_turf(pen, hills)
   landscape.draw_rulers(pen)
-  diggings.draw_hole_names(pen, @workings, @holes)
+  diggings.draw_names(pen, @cores)
   @draw_tool(pen)
+  if @finale is some(ending) {
+    ending.draw_tunnel(pen, @workings)
+    ending.draw_curtain(pen)
+  }
 }
 
 fn Scene.draw_rock(self, pen: Pen) {
   pen.flood(paper)
   if @theory_rock is some(image) { pen.faintly(theory_strength, () => pen.picture(image)) }
   diggings.draw_mismatches(pen, @cores, @theory)
-  if @real_rock is some(image) { diggings.draw_cores(pen, @cores, image) }
+  if @real_rock is some(image) {
+    if @finale is some(ending) { ending.draw_real_rock(pen, image) }
+    diggings.draw_cores(pen, @cores, image)
+  }
+
   diggings.draw_old_tunnel(pen, @workings)
 }
 
@@ -51,5 +61,6 @@ fn Scene.draw_tool(self, pen: Pen) {
     :nothing => {}
     :rig(hole) => diggings.draw_plan(pen, @workings, hole)
     :knobs(guide) => guides.draw_guide(pen, guide)
+    :target(at) => finale.draw_plan(pen, @workings, at)
   }
 }

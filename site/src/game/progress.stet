@@ -1,15 +1,16 @@
 // What the player has done at one mine. It holds only their choices, and `resume` puts those
 // through the rules again to get the cores.
-import ./expedition { Expedition }
+import ./expedition { Ending, Expedition }
 import ./hole { Hole }
 import ./mine { Mine }
 import ./theory { Step }
 
-pub data Progress { holes: List<Hole> = [], steps: List<Step> = [] }
+pub data Progress { holes: List<Hole> = [], steps: List<Step> = [], ending: Ending? = none }
 
 // Anything that the rules wouldn't have allowed is left out.
-pub fn resume(mine: Mine, allowance: Size, holes: [Hole]) -> Expedition {
+pub fn resume(mine: Mine, allowance: Size, holes: [Hole], ending: Ending? = none) -> Expedition {
   var resumed = Expedition(mine, allowance)
   for hole in holes { _ = resumed.drill(hole) }
+  if ending is some(dug) { _ = resumed.dig(dug.theory, dug.target) }
   resumed
 }

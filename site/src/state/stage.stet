@@ -2,6 +2,7 @@
 pub table Stage | title: Str {
   drill         | "1. Drill"
   explain       | "2. Explain"
+  tunnel        | "3. Tunnel"
 }
 
 pub var current = Stage.drill

@@ -1,34 +1,44 @@
 // The canvas. It draws the scene whenever that changes, and turns the pointer into points of rock.
 import browser
+import ../art/finale { Finale }
 import ../art/pen { Pen }
 import ../art/plate
 import ../art/scene { Scene, Tool }
-import ../game/log
-import ../geology/history { rock_at }
-import ../geology/point { Point, cliff_height, cliff_width, meter }
+import ../geology/point { Point, cliff_height, cliff_width }
 import ../state/drilling
 import ../state/notebook
 import ../state/session
 import ../state/stage
-import ./words
+import ../state/tunneling
+import ./caption { Caption }
 
 live real_rock = plate.plate(session.mine.events)
 live theory_rock = plate.plate(notebook.events)
 
 live tool: Tool = match stage.current {
+  _ if session.is_over => :nothing
   :drill if drilling.can_drill => :rig(drilling.plan)
   :explain if notebook.guide is some(guide) => :knobs(guide)
+  :tunnel => :target(tunneling.target)
   else => :nothing
 }
 
+live finale = session.expedition.ending.map(ending => Finale {
+  target: ending.target,
+  has_struck: tunneling.verdict?.has_struck else false,
+  dug: tunneling.dug,
+  unveiled: tunneling.unveiled,
+  curtain_x: tunneling.curtain_x,
+})
+
 live shown = Scene {
   workings: session.workings,
-  holes: session.expedition.holes,
   cores: drilling.cores,
   real_rock: @real_rock.image,
   theory: notebook.events,
   theory_rock: @theory_rock.image,
   tool: @tool,
+  finale: @finale,
 }
 
 pub view Cliff() {
@@ -72,36 +82,24 @@ pub view Cliff() {
       notebook.drop_draft()
     }
   ></canvas>
-  <p class="caption">{caption(@hovered)}</p>
-}
-
-fn caption(hovered: Point?) -> Text {
-  if hovered is some(at) and session.workings.hills.cover(at) { return rock_report(at) }
-  "Bright rock is real. Pale rock is your theory."
-}
-
-fn rock_report(at: Point) -> Text {
-  sample = log.sample_near(drilling.cores, at, 4 * meter)
-    else return "Your theory has {words.rock_name(rock_at(notebook.events, at))} here."
-  guess = rock_at(notebook.events, sample.at)
-  if guess == sample.rock {
-    return "This is {words.rock_name(guess)}, as your theory says."
-  }
-
-  "This is {words.rock_name(sample.rock)}, but your theory has {words.rock_name(guess)}."
+  <Caption hovered={@hovered}/>
 }
 
 fn press(at: Point, slack: Int) {
   match stage.current {
+    _ if session.is_over => tunneling.draw_curtain(at.x)
     :drill => drilling.press(at, slack)
     :explain => notebook.press(at, slack)
+    :tunnel => tunneling.aim_near(at)
   }
 }
 
 fn drag(at: Point, slack: Int) {
   match stage.current {
+    _ if session.is_over => tunneling.draw_curtain(at.x)
     :drill => drilling.drag(at, slack)
     :explain => notebook.drag(at)
+    :tunnel => tunneling.aim_near(at)
   }
 }
 

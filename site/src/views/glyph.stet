@@ -2,7 +2,7 @@ import ../geology/dial { Kind }
 
 // A thumbnail of what a kind of event does to the beds.
 pub view Glyph(kind: Kind) {
-  <svg class="glyph" viewBox="0 0 30 20" aria-hidden="true">
+  <svg class="thumbnail" viewBox="0 0 30 20" aria-hidden="true">
     <path d={beds(kind)}/>
     <path class="cause" d={cause(kind)}/>
   </svg>

@@ -3,7 +3,7 @@ svg { display: block; width: 100%; height: 12px; shape-rendering: crispEdges; }
 
 .legend { display: grid; grid-template-columns: repeat(auto-fit, minmax(55px, 1fr)); row-gap: 4px; }
 .legend li { margin: 0; color: var(--faded); font-size: 0.66rem; text-align: center; white-space: nowrap; }
-.legend svg { height: 9px; margin-bottom: 1px; }
+.legend svg { height: 11px; margin-bottom: 1px; border-block: 1px solid #2b211880; }
 
 .tray { display: grid; grid-template-columns: repeat(auto-fill, minmax(160px, 1fr)); gap: 6px; }
 

@@ -35,7 +35,7 @@ view CoreCard(core: Core) {
       " "
       <span class="agreement">
         "{percent(core.agreement(notebook.events))}%"
-        <Icon name={if @is_matched { icons.check } else { icons.x }}/>
+        <Icon name={if @is_matched { icons.check } else { icons.equal_not }}/>
       </span>
     </header>
     <div class="strips" role="img" aria-label="{core.name} has {words.rock_names(log.beds(core))}">

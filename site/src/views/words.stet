@@ -1,7 +1,7 @@
 // How lengths and directions are put into words.
 import ../geology/dial { Setting, settings }
 import ../geology/event { Event }
-import ../geology/point { degree, meter }
+import ../geology/point { Point, degree, meter }
 import ../geology/rock { Rock }
 
 pub fn meters(length: Int) -> Text { "{(length + meter / 2).floor_div(meter)} m" }
@@ -35,6 +35,11 @@ pub fn reading(setting: Setting) -> Text {
     :throw => "east {up_or_down(value)} {meters(value.abs())}"
     :level => "to {meters(value)}"
   }
+}
+
+pub fn offset(from: Point, to: Point) -> Text {
+  (east, up) = (to.x - from.x, to.y - from.y)
+  "{meters(east.abs())} {side(east)}, {meters(up.abs())} {up_or_down(up)}"
 }
 
 pub fn details(event: Event) -> Text { settings(event).map(reading).join(", ") }

@@ -1,0 +1,87 @@
+// The final tunnel, as it's planned and as it's dug, and the rock that it lays bare.
+import browser
+import math { tau }
+import ../game/path
+import ../game/workings { Workings, chamber_radius, reach }
+import ../geology/point { Point, cliff_height, cliff_width, meter }
+import ./diggings
+import ./pen { Pen, accent, alarm, ink, paper }
+
+// `dug` and `unveiled` each run from 0 to 1, one after the other.
+pub data Finale { target: Point, has_struck: Bool, dug: F64, unveiled: F64, curtain_x: Int }
+
+pub fn draw_plan(pen: Pen, workings: Workings, target: Point?) {
+  face = workings.face()
+  pen.faintly(0.7, () => pen.dashed(circle(face, reach)))
+  pen.label("tunnel's reach", face.moved(-reach * 7 / 10, -reach * 7 / 10), color: accent)
+  chosen = target else return
+  pen.line([face, chosen], paper, 6.0)
+  pen.line([face, chosen], accent, 3.5)
+  pen.knob(chosen)
+}
+
+// The real rock spreads out from the end of the tunnel.
+pub fn Finale.draw_real_rock(self, pen: Pen, image: OffscreenCanvas) {
+  edge = circle(@target, (@unveiled * @unveiled * F64(cliff_width)).to_int_clamped())
+  (foot, top) = (Point { x: @curtain_x, y: 0 }, Point { x: @curtain_x, y: cliff_height })
+  pen.trace([Point { ..foot, x: 0 }, foot, top, Point { ..top, x: 0 }])
+  pen.within_path(() => {
+    pen.trace(edge)
+    pen.within_path(() => pen.picture(image))
+  })
+
+  pen.line(edge, paper, 3.0)
+}
+
+pub fn Finale.draw_tunnel(self, pen: Pen, workings: Workings) {
+  route = path.between(workings.face(), @target)
+  cut = route[..(F64(route.size) * @dug).to_int_clamped(1, route.size)]
+  pen.line([cut[0], cut[cut.size - 1]], paper, pen.length(420))
+  diggings.draw_gallery(pen, cut)
+  if @dug < 1.0 { return draw_glow(pen, cut[cut.size - 1], 10 * meter) }
+
+  if @has_struck { @draw_gleam(pen) }
+  pen.disc(@target, pen.length(chamber_radius + 80), paper)
+  pen.disc(@target, pen.length(chamber_radius), ink)
+  below = @target.moved(0, -11 * meter)
+  if @has_struck { pen.label("Gold!", below) } else { pen.label("No gold", below, color: alarm) }
+}
+
+// Nuggets fly out of the chamber and fade, and leave it glowing.
+fn Finale.draw_gleam(self, pen: Pen) {
+  draw_glow(pen, @target, 22 * meter)
+  pen.faintly(1.0 - @unveiled, () => {
+    for i in 0..40 {
+      distance = F64((20 + i * 37 % 50) * meter) * @unveiled.sqrt()
+      nugget = toward(@target, F64(i) * tau / 40.0, distance)
+      pen.disc(nugget, pen.length(90 + i % 3 * 30), ink)
+      pen.disc(nugget, pen.length(60 + i % 3 * 30), "#ffd23f")
+    }
+  })
+}
+
+fn draw_glow(pen: Pen, at: Point, radius: Int) {
+  (x, y, size) = (pen.x(at), pen.y(at), pen.length(radius))
+  glow = pen.context.create_radial_gradient(x, y, 0, x, y, size)
+  glow.add_color_stop(0, "#fff3b0")
+  glow.add_color_stop(1, "#ffd23f00")
+  pen.context.fill_style = glow
+  pen.context.fill_rect(x - size, y - size, 2.0 * size, 2.0 * size)
+}
+
+pub fn Finale.draw_curtain(self, pen: Pen) {
+  if @curtain_x >= cliff_width { return }
+  middle = Point { x: @curtain_x, y: 30 * meter }
+  pen.line([Point { ..middle, y: 0 }, Point { ..middle, y: cliff_height }], paper, 3.0)
+  pen.knob(middle)
+  pen.label("real", middle.moved(-8 * meter, 0), align: :right)
+  pen.label("your theory", middle.moved(8 * meter, 0), align: :left)
+}
+
+fn circle(center: Point, radius: Int) -> List<Point> {
+  List.filled_by(121, i => toward(center, F64(i) * tau / 120.0, F64(radius)))
+}
+
+fn toward(from: Point, angle: F64, distance: F64) -> Point {
+  from.moved((distance * angle.cos()).to_int_clamped(), (distance * angle.sin()).to_int_clamped())
+}

@@ -1,0 +1,37 @@
+import icons { Icon }
+import ../game/workings { reach }
+import ../geology/point { Point }
+import ../state/drilling
+import ../state/session
+import ../state/tunneling
+import ./slider { Slider }
+import ./words
+
+pub view TunnelPanel() {
+  if tunneling.target is some(target) {
+    <p class="hint">
+      "The miners will dig to any spot within {words.meters(reach)} where your theory puts the lost seam. Press the cliff to choose it."
+    </p>
+    <TargetSlider target={target}/>
+    <button class="primary" disabled={drilling.drill.running} on.click={tunneling.dig()}>
+      <Icon name={icons.pickaxe}/>
+      "Dig the final tunnel"
+    </button>
+  } else {
+    <p class="hint">
+      "Your theory puts no lost seam within {words.meters(reach)} of the wall, so the miners have nowhere to dig. The real seam is always that near."
+    </p>
+  }
+}
+
+view TargetSlider(target: Point) {
+  <Slider
+    label="Target"
+    reading={words.offset(session.workings.face(), target)}
+    amount={tunneling.targets.find(target) else 0}
+    low={0}
+    high={tunneling.targets.size - 1}
+    step={1}
+    on.slide={tunneling.aim_near(tunneling.targets[value])}
+  />
+}

@@ -1,0 +1,94 @@
+import test_tabs { css, role, wait }
+import ../helpers { add_fault, dig, drag, drill_at, open, point, readings, shows, suggests_seam }
+
+with test_tabs
+
+test "the right theory strikes gold, and the whole cliff is revealed" {
+  tab = open()
+  drill_at(tab, 300)
+  add_fault(tab, 24, -44)
+  expect not shows(tab, 360, 85, :sandstone)
+  dig(tab)
+  expect tab.is_visible("Gold, just where you said!")
+  expect tab.texts(css(".stars .earned")) == [
+    "The tunnel struck the seam.",
+    "Your theory matched 4 of 4 cores.",
+    "It had 100% of the cliff right.",
+  ]
+  expect shows(tab, 360, 85, :sandstone) and shows(tab, 120, 67, :redstone)
+  expect shows(tab, 397, 185, :siltstone) and shows(tab, 20, 10, :granite)
+  expect not tab.is_visible("1. Drill")
+}
+
+test "a wrong theory misses, and is shown beside what really happened" {
+  tab = open()
+  add_fault(tab, 0, 30)
+  dig(tab)
+  expect tab.is_visible("Nothing but bare rock.") and tab.count(css(".earned")) == 0
+  expect tab.texts(css(".stars li"))[..2]
+    == ["The tunnel missed the seam.", "Your theory matched 2 of 3 cores."]
+  expect tab.texts(css(".story li"))
+    == ["Fault at 211 m, leans 24° east, east down 44 m", "Fault at 211 m, upright, east up 30 m"]
+  point(tab, 350, 130)
+  expect tab.texts(css(".caption")) == ["This is mudstone, but your theory has gold seam."]
+}
+
+test "a drag across the revealed cliff draws it back to show the theory" {
+  tab = open()
+  add_fault(tab, 0, 30)
+  dig(tab)
+  expect shows(tab, 350, 130, :mudstone)
+  drag(tab, [(390, 150), (320, 150)])
+  expect suggests_seam(tab, 350, 130) and shows(tab, 310, 130, :mudstone)
+}
+
+test "a theory that's deep enough but has the fault wrong earns only the strike and the cores" {
+  tab = open()
+  add_fault(tab, -45, -44)
+  dig(tab)
+  expect tab.is_visible("Gold! But the cliff kept a secret.")
+  expect tab.count(css(".earned")) == 2
+  expect tab.texts(css(".stars li"))[2].ends_with("and needed 90%.")
+}
+
+test "the target stays on the theory's seam, and within reach" {
+  tab = open()
+  add_fault(tab, 0, -30)
+  tab.click("3. Tunnel")
+  drag(tab, [(240, 20)])
+  expect readings(tab) == ["29 m east, 30 m down"]
+  drag(tab, [(390, 200)])
+  expect readings(tab) == ["74 m east, 30 m down"]
+  tab.type("Target", "0")
+  expect readings(tab) == ["1 m east, 30 m down"]
+}
+
+test "there's nowhere to dig if the theory's seam is out of reach" {
+  tab = open()
+  add_fault(tab, -60, -70)
+  tab.click("3. Tunnel")
+  expect tab.has_text(css(".panel"), "nowhere to dig")
+    and not tab.is_visible("Dig the final tunnel")
+}
+
+test "the player is warned first, and can turn back" {
+  tab = open()
+  drill_at(tab, 300)
+  tab.click("3. Tunnel")
+  tab.click("Dig the final tunnel")
+  expect tab.has_text(role(:dialog), "disagrees with 2 cores. You have 2 boreholes left to drill.")
+  tab.click("Not yet")
+  wait(5s)
+  expect tab.is_visible("1. Drill") and not shows(tab, 360, 85, :sandstone)
+}
+
+test "the verdict waits until the tunnel gets there" {
+  tab = open()
+  tab.click("3. Tunnel")
+  tab.click("Dig the final tunnel")
+  tab.click("Dig")
+  wait(1s)
+  expect tab.is_visible("The miners are digging…") and tab.count(css(".stars")) == 0
+  wait(2s)
+  expect tab.count(css(".stars")) == 1
+}

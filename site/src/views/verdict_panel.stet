@@ -1,0 +1,68 @@
+import icons { Icon }
+import ../game/core { close_enough, percent }
+import ../game/expedition { Verdict }
+import ../geology/dial { kind_of }
+import ../geology/event { Event }
+import ../geology/point { cliff_width, meter }
+import ../state/notebook
+import ../state/session
+import ../state/tunneling
+import ./glyph { Glyph }
+import ./slider { Slider }
+import ./words
+
+pub view VerdictPanel(verdict: Verdict) {
+  <h3 class="outcome" tabindex="-1" autofocus>{headline(verdict)}</h3>
+  <ul class="stars">
+    <Star is_earned={verdict.has_struck}>
+      if verdict.has_struck { "The tunnel struck the seam." } else { "The tunnel missed the seam." }
+    </Star>
+    <Star is_earned={verdict.explains_cores()}>
+      "Your theory matched {verdict.cores_matched} of {verdict.core_count} cores."
+    </Star>
+    <Star is_earned={verdict.explains_cliff()}>
+      "It had {percent(verdict.likeness)}% of the cliff right"
+      if verdict.explains_cliff() { "." } else { ", and needed {percent(close_enough)}%." }
+    </Star>
+  </ul>
+  <Slider
+    label="Compare"
+    reading="or drag across the cliff"
+    amount={tunneling.curtain_x}
+    low={0}
+    high={cliff_width}
+    step={meter}
+    on.slide={tunneling.draw_curtain(value)}
+  />
+  <Story title="What really happened" events={session.mine.events}/>
+  <Story title="What you thought" events={notebook.events}/>
+}
+
+fn headline(verdict: Verdict) -> Str {
+  if verdict.stars() == 3 { return "Gold, just where you said!" }
+  if verdict.has_struck { "Gold! But the cliff kept a secret." } else { "Nothing but bare rock." }
+}
+
+view Star(is_earned: Bool, children: view()) {
+  <li class.earned={is_earned}>
+    <span role="img" aria-label={if is_earned { "Star" } else { "No star" }}>
+      <Icon name={icons.star}/>
+    </span>
+    <span>children()</span>
+  </li>
+}
+
+view Story(title: Str, events: List<Event>) {
+  <div class="story" role="group" aria-label={title}>
+    <p class="eyebrow">{title}</p>
+    if events.is_empty() { <p class="hint">"Nothing at all."</p> }
+    <ol>
+      for i, happening in events key i {
+        <li>
+          <Glyph kind={kind_of(happening)}/>
+          <span><b>{kind_of(happening).title}</b>" "<small>{words.details(happening)}</small></span>
+        </li>
+      }
+    </ol>
+  </div>
+}
