@@ -120,6 +120,8 @@ aside hgroup p { color: var(--faded); }
 .stars svg { display: block; width: 22px; height: 22px; color: #a99877; }
 .stars .earned svg { fill: #ffc21a; color: #8a5d00; }
 .story { display: grid; gap: 4px; }
+.story header { display: flex; align-items: center; justify-content: space-between; }
+.story .playing { border-radius: 4px; background: #ffe9a8; }
 .story .eyebrow, .story small { color: var(--faded); }
 .story li { font-size: 0.85rem; line-height: 1.2; }
 .story small { font-size: 0.75rem; }

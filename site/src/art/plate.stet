@@ -8,15 +8,20 @@ import ./raster
 const quick_width = 640
 const sharp_width = 1800
 
-pub helper plate(events: List<Event>) {
+pub helper plate(events: List<Event>?) {
   pub var image: OffscreenCanvas? = none
 
   task repaint {
     restart on events
 
-    @image = image_of(raster.paint(events, quick_width), quick_width)
+    wanted = events else {
+      @image = none
+      return
+    }
+
+    @image = image_of(raster.paint(wanted, quick_width), quick_width)
     await sleep(200ms)
-    pixels = await paint_sharply(events) else return
+    pixels = await paint_sharply(wanted) else return
     @image = image_of(pixels, sharp_width)
   }
 }

@@ -11,6 +11,7 @@ import ./finale { Finale }
 import ./guides
 import ./landscape
 import ./pen { Pen, paper }
+import ./screening { Screening }
 
 // The theory is a pale wash, so that it can't be taken for the rock that has really been seen.
 const theory_strength = 0.4
@@ -26,9 +27,11 @@ pub data Scene {
   theory_rock: OffscreenCanvas?,
   tool: Tool,
   finale: Finale?,
+  screening: Screening?,
 }
 
 pub fn Scene.draw(self, pen: Pen) {
+  if @screening is some(replay) { return replay.draw(pen) }
   hills = @workings.hills
   landscape.draw_sky(pen)
   landscape.draw_distant_hills(pen, hills)

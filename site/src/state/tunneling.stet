@@ -4,6 +4,7 @@ import ../geology/point { Point, cliff_width }
 import ./drilling
 import ./motion
 import ./notebook
+import ./replay
 import ./session
 
 var wish: Point? = none
@@ -27,7 +28,10 @@ pub live is_revealed = @verdict is not none and @dug >= 1.0
 
 pub fn aim_near(at: Point) { @wish = at }
 
-pub fn draw_curtain(x: Int) { @curtain_x = x }
+pub fn draw_curtain(x: Int) {
+  replay.stop()
+  @curtain_x = x
+}
 
 pub action dig() {
   skip if running

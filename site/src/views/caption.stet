@@ -1,22 +1,33 @@
 // A line in the sky that names the rock under the pointer.
 import ../game/core { Sample }
+import ../game/film { Frame }
 import ../game/log
+import ../geology/dial { kind_of }
 import ../geology/history { rock_at }
 import ../geology/point { Point, meter }
 import ../state/drilling
 import ../state/notebook
+import ../state/replay
 import ../state/session
 import ../state/tunneling
 import ./words
 
 pub view Caption(hovered: Point?) {
   <p class="caption">
-    if hovered is some(at) and session.workings.hills.cover(at) {
+    if replay.frame is some(frame) {
+      {narration(frame)}
+    } else if hovered is some(at) and session.workings.hills.cover(at) {
       {report(at)}
     } else {
       "Bright rock is real. Pale rock is your theory."
     }
   </p>
+}
+
+fn narration(frame: Frame) -> Text {
+  if frame.is_last_step() { return "Last, the weather carved today's hills." }
+  happening = frame.current() else return "Long ago, the beds were laid down flat."
+  "{frame.step}. {kind_of(happening).title}: {words.details(happening)}"
 }
 
 fn report(at: Point) -> Text {

@@ -1,45 +1,15 @@
 // The canvas. It draws the scene whenever that changes, and turns the pointer into points of rock.
 import browser
-import ../art/finale { Finale }
 import ../art/pen { Pen }
-import ../art/plate
-import ../art/scene { Scene, Tool }
+import ../art/scene { Scene }
 import ../geology/point { Point, cliff_height, cliff_width }
 import ../state/drilling
 import ../state/notebook
+import ../state/picture
 import ../state/session
 import ../state/stage
 import ../state/tunneling
 import ./caption { Caption }
-
-live real_rock = plate.plate(session.mine.events)
-live theory_rock = plate.plate(notebook.events)
-
-live tool: Tool = match stage.current {
-  _ if session.is_over => :nothing
-  :drill if drilling.can_drill => :rig(drilling.plan)
-  :explain if notebook.guide is some(guide) => :knobs(guide)
-  :tunnel => :target(tunneling.target)
-  else => :nothing
-}
-
-live finale = session.expedition.ending.map(ending => Finale {
-  target: ending.target,
-  has_struck: tunneling.verdict?.has_struck else false,
-  dug: tunneling.dug,
-  unveiled: tunneling.unveiled,
-  curtain_x: tunneling.curtain_x,
-})
-
-live shown = Scene {
-  workings: session.workings,
-  cores: drilling.cores,
-  real_rock: @real_rock.image,
-  theory: notebook.events,
-  theory_rock: @theory_rock.image,
-  tool: @tool,
-  finale: @finale,
-}
 
 pub view Cliff() {
   var width = 0
@@ -50,10 +20,10 @@ pub view Cliff() {
   var hovered: Point? = none
 
   task redraw {
-    restart on @shown, @width
+    restart on picture.shown, @width
 
     await next_draw()
-    paint(document.element("canvas#cliff"), @shown)
+    paint(document.element("canvas#cliff"), picture.shown)
   }
 
   <canvas

@@ -5,6 +5,7 @@ import ../geology/dial { kind_of }
 import ../geology/event { Event }
 import ../geology/point { cliff_width, meter }
 import ../state/notebook
+import ../state/replay { Telling }
 import ../state/session
 import ../state/tunneling
 import ./glyph { Glyph }
@@ -34,8 +35,8 @@ pub view VerdictPanel(verdict: Verdict) {
     step={meter}
     on.slide={tunneling.draw_curtain(value)}
   />
-  <Story title="What really happened" events={session.mine.events}/>
-  <Story title="What you thought" events={notebook.events}/>
+  <Story telling={:real} title="What really happened" events={session.mine.events}/>
+  <Story telling={:theory} title="What you thought" events={notebook.events}/>
 }
 
 fn headline(verdict: Verdict) -> Str {
@@ -52,13 +53,24 @@ view Star(is_earned: Bool, children: view()) {
   </li>
 }
 
-view Story(title: Str, events: List<Event>) {
+view Story(telling: Telling, title: Str, events: List<Event>) {
+  live is_playing = replay.playing == telling
+
   <div class="story" role="group" aria-label={title}>
-    <p class="eyebrow">{title}</p>
+    <header>
+      <p class="eyebrow">{title}</p>
+      <button
+        class="small"
+        on.click={if @is_playing { replay.stop() } else { replay.play(telling, events) }}
+      >
+        <Icon name={if @is_playing { icons.square } else { icons.play }}/>
+        if @is_playing { "Stop" } else { "Replay" }
+      </button>
+    </header>
     if events.is_empty() { <p class="hint">"Nothing at all."</p> }
     <ol>
       for i, happening in events key i {
-        <li>
+        <li class.playing={@is_playing and replay.frame?.step == i + 1}>
           <Glyph kind={kind_of(happening)}/>
           <span><b>{kind_of(happening).title}</b>" "<small>{words.details(happening)}</small></span>
         </li>
