@@ -19,7 +19,9 @@
 html, body { background: var(--paper); color: var(--ink); }
 
 .game { max-width: 1640px; margin: 0 auto; padding: 0 20px 20px; }
-.game > header { display: flex; align-items: center; gap: 8px; min-height: 56px; }
+.masthead { display: flex; align-items: center; gap: 2px; min-height: 56px; }
+.current-chapter { font-weight: 700; }
+.best { margin-inline-start: auto; padding-inline-start: 16px; color: #a66f00; }
 h1 { margin: 0 auto 0 0; font-size: 1.55rem; font-style: italic; }
 
 /* The cliff is as wide as it can be while the cores still show below it. */
@@ -119,6 +121,8 @@ aside hgroup p { color: var(--faded); }
 .stars li, .story li { display: flex; align-items: center; gap: 8px; margin: 0; }
 .stars svg { display: block; width: 22px; height: 22px; color: #a99877; }
 .stars .earned svg { fill: #ffc21a; color: #8a5d00; }
+.onward { display: flex; gap: 8px; }
+.onward > * { flex: 1; }
 .story { display: grid; gap: 4px; }
 .story header { display: flex; align-items: center; justify-content: space-between; }
 .story .playing { border-radius: 4px; background: #ffe9a8; }
@@ -135,7 +139,8 @@ aside hgroup p { color: var(--faded); }
 /* On a phone the cliff stays in sight while the controls scroll under it. */
 @media (max-width: 860px) {
   .game { padding: 0 10px 16px; }
-  h1 { font-size: 1.1rem; }
+  h1 { font-size: 1.05rem; }
+  .masthead > button { padding-inline: 8px; }
   .caption { top: 2px; font-size: 0.62rem; }
   main { display: flex; flex-direction: column; }
 }

@@ -1,7 +1,9 @@
 // The six kinds of puzzle, each of which brings in one new idea.
 import ../geology/dial { Kind }
 
-pub table Chapter | title: Str       | holes: Size | first_seed: Int {
+pub type Seed = Int where 0 <= it <= 999_999
+
+pub table Chapter | title: Str       | holes: Size | first_seed: Seed {
   wall            | "The Wall"       | 3           | 3
   slope           | "Leaning Ground" | 4           | 3
   thrust          | "Twice Over"     | 4           | 3

@@ -5,11 +5,9 @@ import ../geology/event { Event }
 import ../geology/hills { Hills }
 import ../geology/history { rock_at }
 import ../geology/point { Point, cliff_height, cliff_width, degree, meter }
-import ./chapter { Chapter }
+import ./chapter { Chapter, Seed }
 import ./core { perfect }
 import ./mine { Mine }
-
-pub type Seed = Int where 0 <= it <= 999_999
 
 // Every chapter keeps more than one history in a hundred, so this many tries can't all be bad luck.
 const most_tries = 10_000

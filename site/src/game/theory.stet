@@ -7,6 +7,9 @@ pub const most_steps = 8
 
 pub data Step { key id: Int, event: Event }
 
+pub type Steps = List<Step>
+  where it.size <= most_steps and Set.of(it.map(step => step.id)).size == it.size
+
 pub fn events_of(steps: [Step]) -> List<Event> { steps.map(step => step.event) }
 
 pub fn unused_id(steps: [Step]) -> Int { (steps.map(step => step.id).max() else 0) + 1 }

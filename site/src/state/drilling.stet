@@ -5,7 +5,9 @@ import ../geology/point { Point, meter }
 import ./motion
 import ./session
 
-var wish = Hole { rig: :surface, x: 260 * meter, bearing: 0 }
+const first_wish = Hole { rig: :surface, x: 260 * meter, bearing: 0 }
+
+var wish = first_wish
 var is_aiming = false
 var bit_depth = 1.0
 
@@ -14,6 +16,14 @@ pub live can_drill = session.expedition.can_drill(@plan) and not drill.running
 
 // The cores that have come up so far. The newest one grows while it's being drilled.
 pub live cores = with_last_cut_short(session.expedition.cores, @bit_depth)
+
+task start_afresh {
+  restart on session.current
+
+  drill.stop()
+  @wish = first_wish
+  @bit_depth = 1.0
+}
 
 fn with_last_cut_short(take all: List<Core>, fraction: F64) -> List<Core> {
   edit samples = all[all.size - 1].samples

@@ -11,6 +11,7 @@ import ./session
 // The steps as they stand during a drag, which becomes one change to undo when it ends.
 var draft: List<Step>? = none
 var history = undo.History<List<Step>>.new()
+var last_saved = List<Step>()
 var chosen_id: Int? = none
 
 // A knob that's being dragged, with the theory and the pointer as they were when it was pressed.
@@ -25,6 +26,26 @@ pub live guide = @chosen.map(index => grips.guide(@events, index, session.workin
 pub live has_room = @steps.size < most_steps
 pub live can_undo = @history.can_undo()
 pub live can_redo = @history.can_redo()
+
+task start_afresh {
+  restart on session.current, session.is_over
+
+  forget_edits()
+}
+
+// Undo mustn't take back what another tab has done.
+task follow_other_tabs {
+  restart on session.steps
+
+  if session.steps != @last_saved { forget_edits() }
+}
+
+fn forget_edits() {
+  drop_draft()
+  @history.clear()
+  @chosen_id = none
+  @last_saved = session.steps
+}
 
 pub fn choose(id: Int?) {
   keep_draft()
@@ -94,17 +115,22 @@ fn change(make_change: fn(edit List<Step>)) {
   drop_draft()
   if changed == session.steps { return }
   @history.record(session.steps)
-  session.record_steps(changed)
+  save(changed)
 }
 
 pub fn step_back() {
   keep_draft()
   var restored = copy @steps
-  if @history.undo(edit restored) { session.record_steps(restored) }
+  if @history.undo(edit restored) { save(restored) }
 }
 
 pub fn step_forward() {
   keep_draft()
   var restored = copy @steps
-  if @history.redo(edit restored) { session.record_steps(restored) }
+  if @history.redo(edit restored) { save(restored) }
+}
+
+fn save(changed: List<Step>) {
+  @last_saved = changed
+  session.record_steps(changed)
 }

@@ -23,7 +23,7 @@ live tool: Tool = match stage.current {
 
 live finale = session.expedition.ending.map(ending => Finale {
   target: ending.target,
-  has_struck: tunneling.verdict?.has_struck else false,
+  has_struck: session.verdict?.has_struck else false,
   dug: tunneling.dug,
   unveiled: tunneling.unveiled,
   curtain_x: tunneling.curtain_x,

@@ -2,11 +2,18 @@
 import ../game/film { Frame }
 import ../geology/event { Event }
 import ./motion
+import ./session
 
 pub type Telling = real | theory
 
 pub var playing: Telling? = none
 pub var frame: Frame? = none
+
+task start_afresh {
+  restart on session.current
+
+  stop()
+}
 
 pub action play(telling: Telling, events: List<Event>) {
   restart if running

@@ -1,31 +1,68 @@
-// The mine that's open, and what has been done there.
-import ../game/chapter { Chapter }
+// The mine that's open, and what has been done there. The address says which mine it is, and the
+// rest is worked out from what's saved, so a reload or a second tab sees the same game.
+import router
+import storage
 import ../game/expedition { Ending }
 import ../game/generator
 import ../game/hole { Hole }
 import ../game/progress { Progress, resume }
-import ../game/theory { Step }
-import ../geology/event { Event }
+import ../game/puzzle { Career, Puzzle }
+import ../game/theory { Step, events_of }
 import ../geology/point { Point }
 
-pub var chapter = Chapter.wall
-var done = Progress {}
+live saved_career = storage.slot("career", Career {})
+live linked = Puzzle.parse(router.query("chapter"), router.query("cliff"))
 
-pub live mine = generator.generate(@chapter, @chapter.first_seed)
+pub live career = @saved_career.value
+pub live current = @linked else @career.puzzle_in(@career.latest)
+pub live chapter = @current.chapter
+pub live seed = @current.seed
+pub live mine = generator.generate(@chapter, @seed)
 pub live workings = @mine.workings
-pub live steps = @done.steps
-pub live expedition = resume(@mine, @chapter.holes, @done.holes, ending: @done.ending)
+
+live saved_games = storage.slot("games", Map<Text, Progress>())
+live game_name = "{@chapter.name} {@seed}"
+live game = @saved_games.value.get(@game_name) else Progress {}
+live holes = @game.holes
+live ending = @game.target.map(target => Ending { theory: events_of(@steps), target })
+
+pub live steps = @game.steps
+pub live expedition = resume(@mine, @chapter.holes, @holes, ending: @ending)
 pub live is_over = @expedition.ending is not none
+pub live verdict = @expedition.verdict()
 
-pub fn record_hole(hole: Hole) { @done.holes.push(hole) }
+// The address always names the cliff, so that it can be shared.
+task keep_place {
+  restart on @linked
 
-pub fn record_steps(steps: List<Step>) {
-  if not @is_over { @done.steps = steps }
+  opened = @current
+  if @linked is none { router.replace(address_of(opened)) }
+  @saved_career.change(it => it.visit(opened))
+}
+
+pub fn address_of(wanted: Puzzle) -> Href { "?chapter={wanted.chapter.name}&cliff={wanted.seed}" }
+
+pub fn open_another_cliff() {
+  router.push(address_of(Puzzle { chapter: @chapter, seed: Random.below(1_000_000) }))
+}
+
+fn change_game(make_change: pure fn(edit Progress)) {
+  name = @game_name
+  @saved_games.change(games => make_change(edit games.get_or_insert(name, Progress {})))
+}
+
+pub fn record_hole(hole: Hole) { change_game(it => it.holes.push(hole)) }
+
+// The theory is what the tunnel tested, so it can't be changed afterward.
+pub fn record_steps(changed: List<Step>) {
+  if not @is_over { change_game(it => it.steps = changed) }
 }
 
 // Returns false if the miners won't dig it.
-pub fn record_tunnel(theory: List<Event>, target: Point) -> Bool {
-  if not @expedition.can_dig(theory, target) { return false }
-  @done.ending = Ending { theory, target }
+pub fn record_tunnel(target: Point) -> Bool {
+  if not @expedition.can_dig(events_of(@steps), target) { return false }
+  change_game(it => it.target = target)
+  (played, stars) = (@chapter, @verdict?.stars() else 0)
+  @saved_career.change(it => it.award(played, stars))
   true
 }

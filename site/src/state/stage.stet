@@ -1,4 +1,6 @@
 // Which part of the job the panel shows. The player can go back and forth as they like.
+import ./session
+
 pub table Stage | title: Str {
   drill         | "1. Drill"
   explain       | "2. Explain"
@@ -6,5 +8,11 @@ pub table Stage | title: Str {
 }
 
 pub var current = Stage.drill
+
+task start_afresh {
+  restart on session.current
+
+  @current = :drill
+}
 
 pub fn go_to(next: Stage) { @current = next }

@@ -23,8 +23,14 @@ pub live target = match @wish {
   none => @targets.get(@targets.size / 2)
 }
 
-pub live verdict = session.expedition.verdict()
-pub live is_revealed = @verdict is not none and @dug >= 1.0
+pub live is_revealed = session.is_over and @dug >= 1.0
+
+task start_afresh {
+  restart on session.current
+
+  dig.stop()
+  (@wish, @dug, @unveiled, @curtain_x) = (none, 1.0, 1.0, cliff_width)
+}
 
 pub fn aim_near(at: Point) { @wish = at }
 
@@ -37,7 +43,7 @@ pub action dig() {
   skip if running
 
   notebook.keep_draft()
-  (theory, chosen) = (notebook.events, @target else return)
+  chosen = @target else return
   if not await dialog.confirm(
     "Dig the final tunnel?",
     detail: warning(),
@@ -47,7 +53,7 @@ pub action dig() {
     return
   }
 
-  if not session.record_tunnel(theory, chosen) { return }
+  if not session.record_tunnel(chosen) { return }
   @unveiled = 0.0
   await motion.animate(1800ms, fraction => @dug = fraction)
   await motion.animate(2200ms, fraction => @unveiled = fraction)

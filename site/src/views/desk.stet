@@ -11,11 +11,11 @@ import ./verdict_panel { VerdictPanel }
 pub view Desk() {
   <aside>
     <hgroup>
-      <p class="eyebrow">"Chapter {session.chapter.number()}"</p>
+      <p class="eyebrow">"Chapter {session.chapter.number()} · Cliff {session.seed}"</p>
       <h2>{session.chapter.title}</h2>
-      if tunneling.verdict is none { <p>{session.chapter.story()}</p> }
+      if session.verdict is none { <p>{session.chapter.story()}</p> }
     </hgroup>
-    match tunneling.verdict {
+    match session.verdict {
       none => <Stages/>
       some(verdict) if tunneling.is_revealed => <div class="panel">
         <VerdictPanel verdict={verdict}/>

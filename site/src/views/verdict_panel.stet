@@ -26,6 +26,14 @@ pub view VerdictPanel(verdict: Verdict) {
       if verdict.explains_cliff() { "." } else { ", and needed {percent(close_enough)}%." }
     </Star>
   </ul>
+  <div class="onward">
+    if session.chapter.next() is some(next) {
+      <a class="button primary" href={session.address_of(session.career.puzzle_in(next))}>
+        "Next chapter"
+      </a>
+    }
+    <button on.click={session.open_another_cliff()}>"Another like this"</button>
+  </div>
   <Slider
     label="Compare"
     reading="or drag across the cliff"

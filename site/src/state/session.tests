@@ -1,0 +1,102 @@
+import test_tabs { css, open_blank_tab, role, wait }
+import ../helpers { add, add_fault, dig, drill_at, open, shows, steps }
+
+with test_tabs
+
+test "a reload keeps the cores and the theory" {
+  tab = open()
+  drill_at(tab, 300)
+  add_fault(tab, 24, -30)
+  tab.reload()
+  expect tab.is_visible("2 of 3 boreholes left") and shows(tab, 300, 85, :sandstone)
+  tab.click("2. Explain")
+  expect steps(tab) == ["1. Fault at 211 m, leans 24° east, east down 30 m"]
+}
+
+test "a reload in the middle of the dig doesn't give the tunnel back" {
+  tab = open()
+  tab.click("3. Tunnel")
+  tab.click("Dig the final tunnel")
+  tab.click("Dig")
+  tab.reload()
+  expect tab.is_visible("Nothing but bare rock.") and shows(tab, 360, 85, :sandstone)
+}
+
+test "stars are kept, and the next chapter starts hidden and fresh" {
+  tab = open()
+  add_fault(tab, 24, -44)
+  dig(tab)
+  tab.click("Next chapter")
+  expect tab.address() == "/?chapter=slope&cliff=3"
+  expect tab.is_visible("4 of 4 boreholes left")
+  expect not shows(tab, 100, 140, :sandstone) and shows(tab, 42, 130, :sandstone)
+  tab.click("2. Explain")
+  expect steps(tab).is_empty() and tab.is_disabled("Undo")
+  tab.click("Chapters")
+  expect tab.texts(role(:menuitem))[..2] == ["1. The Wall ★★★", "2. Leaning Ground ☆☆☆"]
+}
+
+test "a new cliff in the middle of drilling starts clean, and Back returns to the old one" {
+  tab = open()
+  tab.click("Drill here")
+  wait(400ms)
+  tab.click("New cliff")
+  wait(2s)
+  expect tab.address() != "/?chapter=wall&cliff=3"
+  expect tab.count(css(".core")) == 3 and tab.is_enabled("Drill here")
+  tab.back()
+  expect tab.is_visible("2 of 3 boreholes left") and shows(tab, 260, 42, :limestone)
+}
+
+test "going Back while the question is open digs nothing" {
+  tab = open()
+  tab.click("New cliff")
+  tab.click("3. Tunnel")
+  tab.click("Dig the final tunnel")
+  tab.back()
+  wait(1s)
+  expect not tab.is_visible(role(:dialog)) and tab.is_visible("3 of 3 boreholes left")
+}
+
+test "a link opens its cliff, which is the one to come back to, and can be shared" {
+  tab = open("/?chapter=gap&cliff=77")
+  expect tab.is_visible("The Lost Years")
+  tab.visit("/?chapter=moon")
+  expect tab.address() == "/?chapter=gap&cliff=77"
+  tab.click("Share")
+  expect (tab.copied() else "").ends_with("/?chapter=gap&cliff=77")
+}
+
+test "two tabs share the holes, the theory and the one tunnel" {
+  (first, second) = (open(), open())
+  drill_at(first, 240)
+  drill_at(second, 300)
+  expect first.is_visible("1 of 3 boreholes left")
+  add(first, "Tilt")
+  add(second, "Dike")
+  expect steps(first).size == 2 and first.is_disabled("Undo")
+  first.click("3. Tunnel")
+  first.click("Dig the final tunnel")
+  dig(second)
+  dug = second.stored(:local, "games")
+  first.click("Dig")
+  expect first.stored(:local, "games") == dug and first.count(css(".stars")) == 1
+}
+
+test "a damaged save starts the cliff afresh" {
+  tab = open_blank_tab()
+  step = `{"id":1,"event":{"tilt":30}}`
+  for (saved, expected) in [(step, 1), ("{step},{step}", 0), (step.replace("30", "900"), 0)] {
+    tab.store(:local, "games", `{"wall 3":{"steps":[STEPS]}}`.replace("STEPS", saved))
+    tab.visit("/")
+    tab.click("2. Explain")
+    expect steps(tab).size == expected
+  }
+}
+
+test "the game can be played when nothing can be saved" {
+  tab = open()
+  tab.set_storage_full(true)
+  drill_at(tab, 300)
+  expect tab.is_visible("2 of 3 boreholes left")
+}
