@@ -130,6 +130,11 @@ aside hgroup p { color: var(--faded); }
 .story li { font-size: 0.85rem; line-height: 1.2; }
 .story small { font-size: 0.75rem; }
 
+.help { width: min(620px, 100vw - 24px); max-width: none; background: var(--sheet); }
+.help h2 { outline: none; font-family: var(--font-heading); font-size: 1.5rem; }
+.kinds { display: grid; grid-template-columns: repeat(auto-fit, minmax(230px, 1fr)); gap: 8px; padding: 0; }
+.kinds li { display: flex; align-items: center; gap: 10px; margin: 0; font-size: 0.85rem; }
+
 /* A long theory scrolls in its panel, so that the cliff stays in sight. */
 @media (min-width: 861px) and (min-height: 600px) {
   aside { max-height: calc(100dvh - 76px); }

@@ -4,19 +4,21 @@ import widgets/toasts
 import widgets/tooltips
 import ./views/cliff { Cliff }
 import ./views/desk { Desk }
+import ./views/help { Help }
 import ./views/masthead { Masthead }
 import ./views/tray { Legend, Tray }
 
 const config = site.Config { base: "./", wasm: ["site/src/art/raster", "site/src/game/tuner"] }
 
 view Page() {
-  <div class="game">
+  <div class="game" on.keydown={help.hear(event)}>
     <Masthead/>
     <main>
       <div class="plate"><Cliff/></div>
       <Desk/>
       <div class="evidence"><Legend/><Tray/></div>
     </main>
+    <Help/>
     <dialog.ConfirmDialog/>
     <toasts.ToastList/>
     <tooltips.Tooltips/>

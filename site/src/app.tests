@@ -1,5 +1,5 @@
-import test_tabs { css }
-import ./helpers { open, shows }
+import test_tabs { css, role }
+import ./helpers { dig, drill_at, open, set_meters, shows, steps }
 
 with test_tabs
 
@@ -14,4 +14,45 @@ test "the page fits a phone" {
   tab = open()
   tab.resize(360, 740)
   expect not tab.overflows_horizontally(css("html"))
+}
+
+test "the help opens by its button or its key" {
+  tab = open()
+  tab.click("How to play")
+  expect tab.has_text(role(:dialog), "A core counts as matched at 90%.")
+  tab.click("Back to the mine")
+  expect not tab.is_visible(role(:dialog))
+  tab.press("?")
+  expect tab.is_visible(role(:dialog))
+}
+
+test "keys change the stage and undo, but can't change the theory after the tunnel" {
+  tab = open()
+  tab.press("2")
+  tab.click("Add Dike")
+  tab.press("ctrl+z")
+  expect steps(tab).is_empty()
+  tab.press("ctrl+shift+z")
+  dig(tab)
+  tab.press("ctrl+z")
+  expect tab.texts(css(".story li"))[1] == "Dike at 280 m, upright"
+}
+
+test "the page leads from the first core to the tunnel" {
+  tab = open()
+  expect not tab.is_visible("Explain the cores")
+  drill_at(tab, 300)
+  tab.click("Explain the cores")
+  tab.click("Add Fault")
+  expect not tab.is_visible("Plan the tunnel")
+  set_meters(tab, "Slip", -44)
+  tab.click("Plan the tunnel")
+  expect tab.is_enabled("Dig the final tunnel")
+}
+
+test "nothing goes wrong at the hands of someone who presses things at random" {
+  set_time_limit(120s)
+  tab = open("/?chapter=deep")
+  tab.press("2")
+  tab.run_random_steps(60)
 }

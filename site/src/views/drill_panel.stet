@@ -3,6 +3,7 @@ import ../game/hole { Rig }
 import ../geology/point { meter }
 import ../state/drilling
 import ../state/session
+import ../state/stage
 import ./slider { Slider }
 import ./words
 
@@ -25,6 +26,12 @@ pub view DrillPanel() {
     }
   }
   <p class="bits" role="status">"{@left} of {session.expedition.allowance} boreholes left"</p>
+  if not session.expedition.holes.is_empty() {
+    <button class.primary={@left == 0} on.click={stage.go_to(:explain)}>
+      "Explain the cores"
+      <Icon name={icons.arrow_right}/>
+    </button>
+  }
 }
 
 view RigControls() {

@@ -5,6 +5,7 @@ import widgets/menus
 import widgets/toasts
 import ../game/chapter { Chapter }
 import ../state/session
+import ./help
 
 pub view Masthead() {
   <header class="masthead">
@@ -32,6 +33,10 @@ pub view Masthead() {
     >
       <Icon name={icons.link}/>
       <span class="wide-only">"Share"</span>
+    </button>
+    <button class="ghost" aria-label="How to play" on.click={help.open()}>
+      <Icon name={icons.circle_help}/>
+      <span class="wide-only">"How to play"</span>
     </button>
   </header>
 }

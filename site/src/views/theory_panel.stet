@@ -4,7 +4,10 @@ import ../game/core { percent, perfect }
 import ../game/theory { Step, most_steps }
 import ../game/tuner
 import ../geology/dial { Kind, kind_of, settings }
+import ../state/drilling
 import ../state/notebook
+import ../state/session
+import ../state/stage
 import ../state/tuning
 import ./glyph { Glyph }
 import ./slider { Slider }
@@ -29,11 +32,27 @@ pub view TheoryPanel() {
   }
   <Toolbar/>
   <Timeline/>
-  if not notebook.steps.is_empty() {
+  <NextStep/>
+}
+
+view NextStep() {
+  live is_explained = drilling.cores.all(core => core.is_matched_by(notebook.events))
+
+  if @is_explained and session.expedition.holes_left() > 0 {
+    <p class="hint">"Every core matches. Another borehole would put your theory to the test."</p>
+  } else if @is_explained {
+    <p class="hint">"Every core matches."</p>
+  } else if not notebook.steps.is_empty() {
     <p class="hint">
       "Drag the open event's knobs on the cliff. "
       "From a fit of {percent(tuner.fit_needed)}%, Fine-tune can polish the numbers for you."
     </p>
+  }
+  if @is_explained {
+    <button class="primary" on.click={stage.go_to(:tunnel)}>
+      "Plan the tunnel"
+      <Icon name={icons.arrow_right}/>
+    </button>
   }
 }
 
@@ -76,7 +95,9 @@ view Timeline() {
   <div class="timeline" tabindex="-1">
     <p class="bookend">"Long ago, the beds were laid down flat."</p>
     if notebook.steps.is_empty() {
-      <p class="nothing-yet">"Then what? Add events until no core has a red edge."</p>
+      <p class="nothing-yet">
+        "Then what? Add events until the cores match. A red edge shows where one doesn't."
+      </p>
     } else {
       <Sortable
         items={notebook.steps}

@@ -1,0 +1,72 @@
+// How to play, and the keyboard's shortcuts.
+import widgets/dialog
+import widgets/shortcuts { Command }
+import ../game/core { close_enough, percent }
+import ../geology/dial { Kind }
+import ../state/notebook
+import ../state/stage { Stage }
+import ./glyph { Glyph }
+
+type Shortcut = go_to(Stage) | undo | redo | help
+
+var is_open = false
+var listener = shortcuts.Listener()
+
+live commands: List<Command<Shortcut>> = [
+  Command { id: :go_to(:drill), label: "Drill", keys: "1" },
+  Command { id: :go_to(:explain), label: "Explain", keys: "2" },
+  Command { id: :go_to(:tunnel), label: "Tunnel", keys: "3" },
+  Command { id: :undo, label: "Undo a change to the theory", keys: "mod+z" },
+  Command { id: :redo, label: "Redo it", keys: "mod+shift+z" },
+  Command { id: :help, label: "How to play", keys: "?" },
+]
+
+pub fn open() { @is_open = true }
+
+pub fn hear(key: KeyEvent) {
+  shortcut = @listener.press(key, @commands) else return
+  match shortcut {
+    :go_to(next) => stage.go_to(next)
+    :undo => notebook.step_back()
+    :redo => notebook.step_forward()
+    :help => open()
+  }
+}
+
+pub view Help() {
+  if @is_open {
+    <dialog.Dialog class="help" aria-label="How to play" on.close={@is_open = false}>
+      <h2 tabindex="-1" autofocus>"How to play"</h2>
+      <Instructions/>
+      <h3>"What can happen to rock"</h3>
+      <p>
+        "Events happen from the top of your list down, each to just the rock that's there by then."
+      </p>
+      <ul class="kinds">
+        for kind in Kind.all key kind {
+          <li><Glyph kind={kind}/><span><b>"{kind.title}. "</b>"{kind.meaning}."</span></li>
+        }
+      </ul>
+      <h3>"Keys"</h3>
+      <shortcuts.Sheet commands={@commands}/>
+      <button class="primary" on.click={@is_open = false}>"Back to the mine"</button>
+    </dialog.Dialog>
+  }
+}
+
+view Instructions() {
+  <ol>
+    <li>
+      <b>"Drill. "</b>
+      "You have only a few boreholes. Slanted ones cross more faults. Beds that are missing or repeated in a core are a sign that something has happened there."
+    </li>
+    <li>
+      <b>"Explain. "</b>
+      "Stack up events until the pale rock lines up with the cores. A red edge shows where it doesn't. A core counts as matched at {percent(close_enough)}%."
+    </li>
+    <li>
+      <b>"Tunnel. "</b>
+      "Dig once, to where your theory puts the seam. There's a star for striking it, one for matching every core, and one for having {percent(close_enough)}% of the cliff right."
+    </li>
+  </ol>
+}
