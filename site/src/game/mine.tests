@@ -47,6 +47,10 @@ test "a tunnel strikes if it crosses the lost seam, or its chamber touches it" {
   expect mine.workings.strikes(mine.events, at(230, 50))
   expect mine.workings.strikes(mine.events, at(230, 75))
   expect not mine.workings.strikes(mine.events, at(230, 77))
+
+  // The chamber is round, as it's drawn, so it reaches sideways across the fault too.
+  expect mine.workings.strikes(mine.events, at(198, 70))
+  expect not mine.workings.strikes(mine.events, at(196, 70))
 }
 
 test "the seam that the miners already have isn't a strike" {

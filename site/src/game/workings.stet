@@ -10,7 +10,7 @@ import ./path { cell }
 // How far the final tunnel can go from the face.
 pub const reach = 80 * meter
 
-// The final tunnel ends in a chamber, which forgives a theory that's this much too high or low.
+// The final tunnel ends in a chamber, which forgives a theory that's this far out.
 pub const chamber_radius = 3 * meter
 
 // Seam that's this near the old tunnel is the part that the miners already have.
@@ -63,9 +63,15 @@ fn is_mid_seam(events: [Event], at: Point) -> Bool {
 pub fn Workings.strikes(self, events: [Event], target: Point) -> Bool {
   claim if @is_lost_seam(events, target) { result }
 
-  floor = Point { ..target, y: target.y - chamber_radius }
-  roof = Point { ..target, y: target.y + chamber_radius }
   @is_lost_seam(events, target)
-    or path.between(@face(), target).any(at => @is_lost_seam(events, at))
-    or path.between(floor, roof).any(at => @is_lost_seam(events, at))
+    or (path.between(@face(), target) + chamber(target)).any(at => @is_lost_seam(events, at))
+}
+
+fn chamber(center: Point) -> List<Point> {
+  var cells = List<Point>()
+  for east in -chamber_radius..=chamber_radius by cell {
+    for up in -chamber_radius..=chamber_radius by cell { cells.push(center.moved(east, up)) }
+  }
+
+  cells.filter(at => at.squared_distance(center) <= chamber_radius * chamber_radius)
 }
