@@ -18,18 +18,22 @@
 
 html, body { background: var(--paper); color: var(--ink); }
 
-.game { max-width: 1640px; margin: 0 auto; padding: 0 20px 20px; }
+/* The cliff is as wide as it can be while the cores still show below it. */
+.game {
+  max-width: calc(max(600px, (100dvh - 280px) * 5 / 3) + 420px);
+  margin: 0 auto;
+  padding: 0 20px 20px;
+}
+
 .masthead { display: flex; align-items: center; gap: 2px; min-height: 56px; }
 .current-chapter { font-weight: 700; }
 .best { margin-inline-start: auto; padding-inline-start: 16px; color: #a66f00; }
 h1 { margin: 0 auto 0 0; font-size: 1.55rem; font-style: italic; }
 
-/* The cliff is as wide as it can be while the cores still show below it. */
 main {
   display: grid;
-  grid-template-columns: minmax(0, max(560px, (100dvh - 260px) * 5 / 3)) 360px;
+  grid-template-columns: minmax(0, 1fr) 360px;
   grid-template-rows: auto 1fr;
-  justify-content: center;
   gap: 10px 20px;
 }
 
@@ -87,6 +91,7 @@ aside hgroup p { color: var(--faded); }
 .slider .reading { color: var(--faded); font-weight: 400; text-align: end; }
 .slider input { grid-column: 1 / -1; width: 100%; margin: 0; }
 
+[role="tablist"] { flex: none; }
 [role="tablist"] [role="tab"] { flex: 1; justify-content: center; }
 .panel[role="tabpanel"] { margin: -4px 0 0; }
 
@@ -107,6 +112,7 @@ aside hgroup p { color: var(--faded); }
 .dials .reading { display: none; }
 .dials .slider input { grid-column: 2; }
 .nothing-yet { padding: 14px; border: 1px dashed var(--rule); border-radius: var(--radius); text-align: center; }
+.unbroken { white-space: nowrap; }
 .caution { color: var(--alarm); font-size: 0.8rem; }
 
 /* The details keep two lines while they change, so that the sliders don't jump under the pointer. */
@@ -131,9 +137,12 @@ aside hgroup p { color: var(--faded); }
 .story small { font-size: 0.75rem; }
 
 .help { width: min(620px, 100vw - 24px); max-width: none; background: var(--sheet); }
+.help ol li + li { margin-top: 6px; }
 .help h2 { outline: none; font-family: var(--font-heading); font-size: 1.5rem; }
 .kinds { display: grid; grid-template-columns: repeat(auto-fit, minmax(230px, 1fr)); gap: 8px; padding: 0; }
 .kinds li { display: flex; align-items: center; gap: 10px; margin: 0; font-size: 0.85rem; }
+
+.toasts { --toasts-inset: auto auto 1rem 1rem; }
 
 /* A long theory scrolls in its panel, so that the cliff stays in sight. */
 @media (min-width: 861px) and (min-height: 600px) {

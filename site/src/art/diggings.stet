@@ -12,13 +12,17 @@ import ./pen { Pen, accent, alarm, ink, paper }
 import ./ribbon
 
 const core_width = 8 * meter
+const mismatch_width = core_width + 360
 const timber = "#b98a52"
 
 // Each core is a narrow window on one picture of the real cliff. The casings all go down first, so
 // that none covers a core that it crosses.
-pub fn draw_cores(pen: Pen, cores: [Core], real_rock: OffscreenCanvas) {
+pub fn draw_cores(pen: Pen, cores: [Core], real_rock: OffscreenCanvas, casing_opacity: F64) {
   outlines = cores.map(core => ribbon.outline(core.path(), 0, core.samples.size - 1, core_width))
-  for outline in outlines { pen.line(outline + [outline[0]], ink, 2.5) }
+  pen.faintly(casing_opacity, () => {
+    for outline in outlines { pen.line(outline + [outline[0]], ink, 2.5) }
+  })
+
   for outline in outlines {
     pen.trace(outline)
     pen.within_path(() => pen.picture(real_rock))
@@ -31,10 +35,7 @@ pub fn draw_mismatches(pen: Pen, cores: [Core], theory: [Event]) {
     path = core.path()
     for run in runs.of(core.samples.map(sample => sample.agrees_with(theory))) {
       if run.value { continue }
-      pen.shape(
-        ribbon.outline(path, run.start, run.start + run.size - 1, core_width + 5 * meter),
-        alarm,
-      )
+      pen.shape(ribbon.outline(path, run.start, run.start + run.size - 1, mismatch_width), alarm)
     }
   }
 }
@@ -63,6 +64,11 @@ pub fn draw_names(pen: Pen, cores: [Core]) {
     pen.disc(at, pen.mark_radius(), paper)
     pen.label(letter(index), at)
   }
+}
+
+pub fn point_out_wall(pen: Pen, face: Point) {
+  pen.line(sketch(face, [(0, 7), (-6, 20)]), alarm, 1.5)
+  pen.label("The seam ends here", face.moved(0, 25 * meter), color: alarm, align: :right)
 }
 
 pub fn draw_plan(pen: Pen, workings: Workings, hole: Hole) {

@@ -5,7 +5,7 @@ import worker
 import ../geology/event { Event }
 import ./raster
 
-const quick_width = 640
+const quick_width = 560
 const sharp_width = 1800
 
 pub helper plate(events: List<Event>?) {

@@ -1,6 +1,7 @@
 // Everything that's on the canvas, and the order in which it's drawn.
 import browser
 import ../game/core { Core }
+import ../game/expedition { given_cores }
 import ../game/grips { Guide }
 import ../game/hole { Hole }
 import ../game/workings { Workings }
@@ -53,7 +54,9 @@ fn Scene.draw_rock(self, pen: Pen) {
   diggings.draw_mismatches(pen, @cores, @theory)
   if @real_rock is some(image) {
     if @finale is some(ending) { ending.draw_real_rock(pen, image) }
-    diggings.draw_cores(pen, @cores, image)
+
+    // The casings fade as the cliff is unveiled, to leave it clear.
+    diggings.draw_cores(pen, @cores, image, 1.0 - 0.6 * (@finale?.unveiled else 0.0))
   }
 
   diggings.draw_old_tunnel(pen, @workings)
@@ -62,7 +65,10 @@ fn Scene.draw_rock(self, pen: Pen) {
 fn Scene.draw_tool(self, pen: Pen) {
   match @tool {
     :nothing => {}
-    :rig(hole) => diggings.draw_plan(pen, @workings, hole)
+    :rig(hole) => {
+      if @cores.size == given_cores { diggings.point_out_wall(pen, @workings.face()) }
+      diggings.draw_plan(pen, @workings, hole)
+    }
     :knobs(guide) => guides.draw_guide(pen, guide)
     :target(at) => finale.draw_plan(pen, @workings, at)
   }

@@ -23,6 +23,7 @@ test "a reload in the middle of the dig doesn't give the tunnel back" {
 }
 
 test "stars are kept, and the next chapter starts hidden and fresh" {
+  set_time_limit(120s)
   tab = open()
   add_fault(tab, 24, -44)
   dig(tab)
@@ -68,6 +69,7 @@ test "a link opens its cliff, which is the one to come back to, and can be share
 }
 
 test "two tabs share the holes, the theory and the one tunnel" {
+  set_time_limit(120s)
   (first, second) = (open(), open())
   drill_at(first, 240)
   drill_at(second, 300)

@@ -9,6 +9,7 @@ import ../state/notebook
 import ../state/session
 import ../state/stage
 import ../state/tuning
+import ./details { Details }
 import ./glyph { Glyph }
 import ./slider { Slider }
 import ./words
@@ -20,7 +21,10 @@ pub view TheoryPanel() {
         aria-label="Add {kind.title}"
         data-tip={kind.meaning}
         disabled={not notebook.has_room}
-        on.click={notebook.add(kind)}
+        on.click={
+          notebook.add(kind)
+          Window.scroll_into_view("dials")
+        }
       >
         <Glyph kind={kind}/>
         {kind.title}
@@ -129,7 +133,7 @@ view StepCard(step: Step) {
         on.click={notebook.choose(if @is_chosen { none } else { step.id })}
       >
         <Glyph kind={@kind}/>
-        <span><b>{@name}</b>" "<small>{words.details(step.event)}</small></span>
+        <span><b>{@name}</b>" "<Details happening={step.event}/></span>
       </button>
       <button
         class="ghost icon small"
@@ -147,7 +151,7 @@ view StepCard(step: Step) {
 }
 
 view Dials(step: Step) {
-  <div class="dials">
+  <div class="dials" id="dials">
     for setting in settings(step.event) {
       <Slider
         label={setting.dial.label}

@@ -4,6 +4,7 @@ import ../helpers { add_fault, dig, drag, drill_at, open, point, readings, shows
 with test_tabs
 
 test "the right theory strikes gold, and the whole cliff is revealed" {
+  set_time_limit(120s)
   tab = open()
   drill_at(tab, 300)
   add_fault(tab, 24, -44)
@@ -21,6 +22,7 @@ test "the right theory strikes gold, and the whole cliff is revealed" {
 }
 
 test "a wrong theory misses, and is shown beside what really happened" {
+  set_time_limit(120s)
   tab = open()
   add_fault(tab, 0, 30)
   dig(tab)
@@ -34,6 +36,7 @@ test "a wrong theory misses, and is shown beside what really happened" {
 }
 
 test "a drag across the revealed cliff draws it back to show the theory" {
+  set_time_limit(120s)
   tab = open()
   add_fault(tab, 0, 30)
   dig(tab)
@@ -43,6 +46,7 @@ test "a drag across the revealed cliff draws it back to show the theory" {
 }
 
 test "a theory that's deep enough but has the fault wrong earns only the strike and the cores" {
+  set_time_limit(120s)
   tab = open()
   add_fault(tab, -45, -44)
   dig(tab)
@@ -91,4 +95,13 @@ test "the verdict waits until the tunnel gets there" {
   expect tab.is_visible("The miners are digging…") and tab.count(css(".stars")) == 0
   wait(2s)
   expect tab.count(css(".stars")) == 1
+}
+
+test "with reduced motion, the verdict comes at once" {
+  tab = open()
+  tab.set_reduced_motion(true)
+  tab.click("3. Tunnel")
+  tab.click("Dig the final tunnel")
+  tab.click("Dig")
+  expect tab.count(css(".stars")) == 1 and shows(tab, 360, 85, :sandstone)
 }

@@ -8,9 +8,9 @@ import ../state/notebook
 import ../state/replay { Telling }
 import ../state/session
 import ../state/tunneling
+import ./details { Details }
 import ./glyph { Glyph }
 import ./slider { Slider }
-import ./words
 
 pub view VerdictPanel(verdict: Verdict) {
   <h3 class="outcome" tabindex="-1" autofocus>{headline(verdict)}</h3>
@@ -80,7 +80,7 @@ view Story(telling: Telling, title: Str, events: List<Event>) {
       for i, happening in events key i {
         <li class.playing={@is_playing and replay.frame?.step == i + 1}>
           <Glyph kind={kind_of(happening)}/>
-          <span><b>{kind_of(happening).title}</b>" "<small>{words.details(happening)}</small></span>
+          <span><b>{kind_of(happening).title}</b>" "<Details happening={happening}/></span>
         </li>
       }
     </ol>

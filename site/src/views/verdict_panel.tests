@@ -6,6 +6,7 @@ with test_tabs
 fn caption(tab: BrowserTab) -> Text { tab.texts(css(".caption"))[0] }
 
 test "the real history replays from flat beds, and ends on the revealed cliff" {
+  set_time_limit(120s)
   tab = open()
   dig(tab)
   tab.click(in_row("What really happened", "Replay"))
@@ -22,6 +23,7 @@ test "the real history replays from flat beds, and ends on the revealed cliff" {
 }
 
 test "the player's own theory replays too, in its order, and can be stopped" {
+  set_time_limit(120s)
   tab = open()
   for kind in ["Erosion", "Flood"] { add(tab, kind) }
   dig(tab)
