@@ -52,6 +52,12 @@ pub fn Expedition.drill(edit self, hole: Hole) -> Bool {
   claim identical(@mine, old @mine) and @cores[..old @cores.size] == old @cores
   claim if old @ending is not none { identical(self, old self) }
 
+  // The new core runs the whole length of the hole.
+  claim if result {
+    @cores[@cores.size - 1].path()
+      == path.between(hole.collar(@mine.workings), hole.tip(@mine.workings))
+  }
+
   if not @can_drill(hole) { return false }
   route = path.between(hole.collar(@mine.workings), hole.tip(@mine.workings))
   @cores.push(core.cut("Core {letter(@holes.size)}", @mine.events, route))

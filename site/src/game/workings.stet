@@ -30,6 +30,11 @@ pub fn Workings.tunnel_at(self, x: Int) -> Point {
 }
 
 pub fn Workings.can_reach(self, target: Point) -> Bool {
+  // The limit is spelled out here, so that the claims that rest on this don't rest on a helper.
+  spec east = target.x - @face().x
+  spec up = target.y - @face().y
+  claim if result { east * east + up * up <= 80_00 * 80_00 }
+
   @hills.cover(target) and @face().squared_distance(target) <= reach * reach
 }
 
