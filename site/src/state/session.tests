@@ -42,11 +42,23 @@ test "a new cliff in the middle of drilling starts clean, and Back returns to th
   tab.click("Drill here")
   wait(400ms)
   tab.click("New cliff")
+  expect tab.is_enabled("Drill here")
   wait(2s)
   expect tab.address() != "/?chapter=wall&cliff=3"
   expect tab.count(css(".core")) == 3 and tab.is_enabled("Drill here")
   tab.back()
   expect tab.is_visible("2 of 3 boreholes left") and shows(tab, 260, 42, :limestone)
+}
+
+test "leaving in the middle of the dig doesn't leave the miners digging for ever" {
+  tab = open()
+  tab.click("3. Tunnel")
+  tab.click("Dig the final tunnel")
+  tab.click("Dig")
+  wait(600ms)
+  tab.click("New cliff")
+  tab.back()
+  expect tab.is_visible("Nothing but bare rock.") and shows(tab, 360, 85, :sandstone)
 }
 
 test "going Back while the question is open digs nothing" {

@@ -1,5 +1,7 @@
-import test_tabs { css, role, wait }
-import ../helpers { add_fault, dig, drag, drill_at, open, point, readings, shows, suggests_seam }
+import test_tabs { TestColor, css, role, wait }
+import ../helpers {
+  add_fault, color, dig, drag, drill_at, open, point, readings, shows, suggests_seam,
+}
 
 with test_tabs
 
@@ -104,4 +106,21 @@ test "with reduced motion, the verdict comes at once" {
   tab.click("Dig the final tunnel")
   tab.click("Dig")
   expect tab.count(css(".stars")) == 1 and shows(tab, 360, 85, :sandstone)
+}
+
+test "the chamber is drawn where it was aimed, and glows only for gold" {
+  set_time_limit(120s)
+  slip = each(-44, -20)
+  tab = open()
+  add_fault(tab, 24, slip)
+  tab.click("3. Tunnel")
+  drag(tab, [(250, 100 + slip)])
+  dig(tab)
+  expect color(tab, 250, 100 + slip) == TestColor { r: 0x2b, g: 0x21, b: 0x18, a: 255 }
+  if slip == -44 {
+    // This is dark shale, but for the glow.
+    expect color(tab, 255, 62).r > 150
+  } else {
+    expect shows(tab, 255, 86, :sandstone)
+  }
 }
