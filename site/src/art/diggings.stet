@@ -72,11 +72,16 @@ pub fn point_out_wall(pen: Pen, face: Point) {
 }
 
 pub fn draw_plan(pen: Pen, workings: Workings, hole: Hole) {
-  (collar, tip) = (hole.collar(workings), hole.tip(workings))
-  pen.dashed([collar, tip])
+  tip = hole.tip(workings)
+  pen.dashed([hole.collar(workings), tip])
+  pen.knob(tip)
+  draw_rig(pen, workings, hole)
+}
+
+pub fn draw_rig(pen: Pen, workings: Workings, hole: Hole) {
+  collar = hole.collar(workings)
   if hole.rig == :surface { draw_derrick(pen, collar) }
   pen.knob(collar)
-  pen.knob(tip)
 }
 
 fn draw_derrick(pen: Pen, base: Point) {

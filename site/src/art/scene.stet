@@ -17,8 +17,9 @@ import ./screening { Screening }
 // The theory is a pale wash, so that it can't be taken for the rock that has really been seen.
 const theory_strength = 0.4
 
-// What the pointer can move just now.
-pub type Tool = nothing | rig(Hole) | knobs(Guide) | target(Point?)
+// What the pointer can move just now. A rig is busy while it stands over a hole that it has
+// drilled.
+pub type Tool = nothing | rig(Hole) | busy_rig(Hole) | knobs(Guide) | target(Point?)
 
 pub data Scene {
   workings: Workings,
@@ -69,6 +70,7 @@ fn Scene.draw_tool(self, pen: Pen) {
       if @cores.size == given_cores { diggings.point_out_wall(pen, @workings.face()) }
       diggings.draw_plan(pen, @workings, hole)
     }
+    :busy_rig(hole) => diggings.draw_rig(pen, @workings, hole)
     :knobs(guide) => guides.draw_guide(pen, guide)
     :target(at) => finale.draw_plan(pen, @workings, at)
   }

@@ -1,5 +1,5 @@
 import test_tabs { css, wait }
-import ../helpers { drag, drill_at, open, pixels, point, readings, shows }
+import ../helpers { color, drag, drill_at, open, pixels, point, readings, shows }
 
 with test_tabs
 
@@ -62,4 +62,16 @@ test "moving the pointer does nothing once a touch has been interrupted" {
   expect readings(tab)[0] == "at 300 m"
   drag(tab, [(100, 220)])
   expect readings(tab)[0] == "at 100 m"
+}
+
+test "the rig stays over its hole until it's moved" {
+  tab = open()
+  drag(tab, [(120, 100), (120, 60)])
+  tab.click("Drill here")
+  wait(2s)
+
+  // Its knob has a spot of paper in the middle, where the tunnel would be dark.
+  expect color(tab, 120, 100).b > 200
+  drag(tab, [(300, 220)])
+  expect color(tab, 120, 100).b < 100
 }
