@@ -5,6 +5,7 @@ import ./core { Core, close_enough }
 import ./hole { Hole }
 import ./mine { Mine }
 import ./path
+import ./workings { Workings }
 
 // The shaft, the old tunnel and the wall are there to read before any hole is drilled.
 pub const given_cores = 3
@@ -23,9 +24,34 @@ pub type Expedition {
 }
   // Every core is cut from the mine's one history.
   claim every core in @cores { core.is_cut_from(@mine.events) }
-  claim @holes.size <= @allowance and @cores.size == given_cores + @holes.size
+  claim are_allowed(@holes, @allowance, @mine.workings)
+  // Each hole has its own core, which runs its whole length.
+  claim @cores.size == given_cores + @holes.size
+  claim every i in 0..@holes.size {
+    runs_along(@cores[given_cores + i], @holes[i], @mine.workings)
+  }
+  claim if @ending is some(dug) { dug.is_allowed(@mine.workings) }
+
+// There are no more holes than the allowance, the rig can drill them all, and no two are the same.
+pub spec fn are_allowed(holes: [Hole], allowance: Size, workings: Workings) -> Bool {
+  holes.size <= allowance and every i in 0..holes.size {
+    holes[i].is_possible(workings) and not holes[..i].has(holes[i])
+  }
+}
+
+spec fn runs_along(drilled: Core, hole: Hole, workings: Workings) -> Bool {
+  drilled.path() == path.between(hole.collar(workings), hole.tip(workings))
+}
+
+// The tunnel is within reach, and goes to where its theory has lost seam.
+pub spec fn Ending.is_allowed(self, workings: Workings) -> Bool {
+  workings.can_reach(@target) and workings.is_lost_seam(@theory, @target)
+}
 
 pub fn Expedition.new(take mine: Mine, allowance: Size) -> Expedition {
+  claim identical(result.mine, mine) and result.allowance == allowance
+  claim result.holes.is_empty() and result.ending is none
+
   workings = mine.workings
   face = workings.face()
   wall = Point { ..face, x: face.x + path.cell }
@@ -47,16 +73,12 @@ pub fn Expedition.can_drill(self, hole: Hole) -> Bool {
 }
 
 pub fn Expedition.drill(edit self, hole: Hole) -> Bool {
-  claim result == old @can_drill(hole)
+  claim result
+    == (old @ending is none and are_allowed(old @holes + [hole], @allowance, @mine.workings))
   claim if result { @holes == old @holes + [hole] } else { identical(self, old self) }
   claim identical(@mine, old @mine) and @cores[..old @cores.size] == old @cores
+  claim @allowance == old @allowance and @ending == old @ending
   claim if old @ending is not none { identical(self, old self) }
-
-  // The new core runs the whole length of the hole.
-  claim if result {
-    @cores[@cores.size - 1].path()
-      == path.between(hole.collar(@mine.workings), hole.tip(@mine.workings))
-  }
 
   if not @can_drill(hole) { return false }
   route = path.between(hole.collar(@mine.workings), hole.tip(@mine.workings))
@@ -75,9 +97,10 @@ pub fn Expedition.can_dig(self, theory: [Event], target: Point) -> Bool {
 }
 
 pub fn Expedition.dig(edit self, theory: [Event], target: Point) -> Bool {
-  claim result == old @can_dig(theory, target)
+  claim result == (old @ending is none and Ending { theory, target }.is_allowed(@mine.workings))
   claim if result { @ending == Ending { theory, target } } else { identical(self, old self) }
   claim identical(@mine, old @mine) and @cores == old @cores
+  claim @allowance == old @allowance and @holes == old @holes
 
   // There's only one final tunnel.
   claim if old @ending is not none { identical(self, old self) }

@@ -2,7 +2,7 @@
 // through the rules again to get the cores.
 import json { Json }
 import ../geology/point { Point }
-import ./expedition { Ending, Expedition }
+import ./expedition { Ending, Expedition, are_allowed }
 import ./hole { Hole }
 import ./mine { Mine }
 import ./theory { Steps }
@@ -14,6 +14,14 @@ pub Progress is Json
 
 // Anything that the rules wouldn't have allowed is left out.
 pub fn resume(mine: Mine, allowance: Size, holes: [Hole], ending: Ending? = none) -> Expedition {
+  claim identical(result.mine, mine) and result.allowance == allowance
+
+  // A fair game comes back whole, and no hole is made up.
+  claim if are_allowed(holes, allowance, mine.workings) { result.holes == holes }
+  claim every hole in result.holes { holes.has(hole) }
+  claim result.ending
+    == if ending is some(dug) and dug.is_allowed(mine.workings) { ending } else { none }
+
   var resumed = Expedition(mine, allowance)
   for hole in holes { _ = resumed.drill(hole) }
   if ending is some(dug) { _ = resumed.dig(dug.theory, dug.target) }
