@@ -1,5 +1,6 @@
 import ../geology/event { Event }
 import ../geology/hills { Hills }
+import ./theory { Step }
 
 const truth: List<Event> = [:fault(200_00, 0, -30_00)]
 const on_the_seam = Point { x: 230_00, y: 70_00 }
@@ -22,4 +23,12 @@ test "a tunnel is kept only if the miners would have dug it" {
   expect resume(dropped(), 2, [], ending: Ending { ..ending, theory: [] }).ending is none
   far_off = Point { x: Int.max_value(), y: Int.min_value() }
   expect resume(dropped(), 2, [], ending: Ending { ..ending, target: far_off }).ending is none
+}
+
+test "a tunnel that was left out doesn't come back when the theory comes to suit it" {
+  var saved = Progress { target: on_the_seam }
+  expect saved.play(dropped(), 2, :revise([Step { id: 1, event: truth[0] }]))
+  expect saved.ending() is none
+  expect saved.play(dropped(), 2, :dig(on_the_seam))
+  expect saved.ending() == Ending { theory: truth, target: on_the_seam }
 }

@@ -63,7 +63,6 @@ fn is_on_track(rig: Rig, at: Point, slack: Int) -> Bool {
 pub action drill() {
   skip if running
 
-  if not session.expedition.can_drill(@plan) { return }
-  session.record_hole(@plan)
+  if not session.record_hole(@plan) { return }
   await motion.animate(1200ms, fraction => @bit_depth = fraction)
 }

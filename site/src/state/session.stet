@@ -2,12 +2,11 @@
 // rest is worked out from what's saved, so a reload or a second tab sees the same game.
 import router
 import storage
-import ../game/expedition { Ending }
 import ../game/generator
 import ../game/hole { Hole }
-import ../game/progress { Progress, resume }
+import ../game/progress { Move, Progress, resume }
 import ../game/puzzle { Career, Puzzle }
-import ../game/theory { Step, events_of }
+import ../game/theory { Step }
 import ../geology/point { Point }
 
 live saved_career = storage.slot("career", Career {})
@@ -24,7 +23,7 @@ live saved_games = storage.slot("games", Map<Text, Progress>())
 live game_name = "{@chapter.name} {@seed}"
 live game = @saved_games.value.get(@game_name) else Progress {}
 live holes = @game.holes
-live ending = @game.target.map(target => Ending { theory: events_of(@steps), target })
+live ending = @game.ending()
 
 pub live steps = @game.steps
 pub live expedition = resume(@mine, @chapter.holes, @holes, ending: @ending)
@@ -46,22 +45,20 @@ pub fn open_another_cliff() {
   router.push(address_of(Puzzle { chapter: @chapter, seed: Random.below(1_000_000) }))
 }
 
-fn change_game(make_change: pure fn(edit Progress)) {
-  name = @game_name
-  @saved_games.change(games => make_change(edit games.get_or_insert(name, Progress {})))
+// Every change to a saved game is made here, to the newest copy of it. It's false if that's
+// refused.
+fn play(move: Move) -> Bool {
+  (name, site, allowance) = (@game_name, @mine, @chapter.holes)
+  @saved_games.change(games => games.get_or_insert(name, Progress {}).play(site, allowance, move))
 }
 
-pub fn record_hole(hole: Hole) { change_game(it => it.holes.push(hole)) }
+pub fn record_hole(hole: Hole) -> Bool { play(:drill(hole)) }
 
-// The theory is what the tunnel tested, so it can't be changed afterward.
-pub fn record_steps(changed: List<Step>) {
-  if not @is_over { change_game(it => it.steps = changed) }
-}
+pub fn record_steps(changed: List<Step>) { _ = play(:revise(changed)) }
 
 // Returns false if the miners won't dig it.
 pub fn record_tunnel(target: Point) -> Bool {
-  if not @expedition.can_dig(events_of(@steps), target) { return false }
-  change_game(it => it.target = target)
+  if not play(:dig(target)) { return false }
   (played, stars) = (@chapter, @verdict?.stars() else 0)
   @saved_career.change(it => it.award(played, stars))
   true

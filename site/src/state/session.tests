@@ -1,4 +1,4 @@
-import test_tabs { css, open_blank_tab, role, wait }
+import test_tabs { BrowserTab, css, open_blank_tab, role, wait }
 import ../helpers { add, add_fault, dig, drill_at, open, shows, steps }
 
 with test_tabs
@@ -97,6 +97,35 @@ test "two tabs share the holes, the theory and the one tunnel" {
   expect first.stored(:local, "games") == dug and first.count(css(".stars")) == 1
 }
 
+// A tab that's frozen, or in the back/forward cache, doesn't hear what other tabs save.
+fn miss_save(tab: BrowserTab, game: Str) -> Text {
+  games = `{"wall 3":GAME}`.replace("GAME", game)
+  tab.store(:local, "games", games, is_heard: false)
+  games
+}
+
+test "a tab that has missed the tunnel can't drill, change the theory or dig another" {
+  tab = open()
+  saved = miss_save(tab, `{"holes":[],"steps":[],"target":{"x":25000,"y":10000}}`)
+  each(drill_at(tab, 300), add(tab, "Fault"), dig(tab))
+  expect tab.stored(:local, "games") == saved
+  expect tab.is_visible("Nothing but bare rock.") and tab.is_visible("Nothing at all.")
+  expect tab.count(css(".core")) == 3
+}
+
+test "a tab that has missed the last hole can't drill another" {
+  tab = open()
+  spent = [240, 280, 320].map(x => `{"rig":"surface","x":X,"bearing":0}`.replace("X", "{x * 100}"))
+  _ = miss_save(tab, `{"holes":[HOLES]}`.replace("HOLES", spent.join(",")))
+  tab.click("Drill here")
+  expect tab.is_visible("0 of 3 boreholes left")
+  expect not (tab.stored(:local, "games") else "").contains("26000")
+
+  // The last core is whole, and doesn't come up again as if it were new.
+  wait(400ms)
+  expect shows(tab, 320, 42, :limestone)
+}
+
 test "a damaged save starts the cliff afresh" {
   tab = open_blank_tab()
   step = `{"id":1,"event":{"tilt":30}}`
@@ -113,4 +142,7 @@ test "the game can be played when nothing can be saved" {
   tab.set_storage_full(true)
   drill_at(tab, 300)
   expect tab.is_visible("2 of 3 boreholes left")
+  add_fault(tab, 24, -44)
+  dig(tab)
+  expect tab.is_visible("Your theory matched 4 of 4 cores.")
 }
