@@ -6,7 +6,7 @@ import ../geology/point { Point, cliff_width, meter }
 import ../geology/rock { Rock, seam_level }
 import ./core { perfect }
 import ./path { cell }
-import ./workings { Workings }
+import ./workings { Workings, is_within }
 
 // Only `survey` can make one, so no generator can hand the player a seam that's out of reach.
 pub type Mine {
@@ -16,12 +16,33 @@ pub type Mine {
 }
   // The old tunnel is in the seam all the way, and ends at a wall of some other stone.
   claim every at in @workings.tunnel { rock_at(@events, at) == Rock.seam }
-  claim is_other_stone(rock_at(@events, next_east(@workings.face())))
+  claim runs_east(@workings.tunnel)
+  claim rock_at(@events, @workings.face().moved(50, 0)) is some(wall) and wall != Rock.seam
   // The seam goes on somewhere else, within the final tunnel's reach.
   claim not @lost_seam.is_empty()
   claim every at in @lost_seam {
     @workings.can_reach(at) and @workings.is_lost_seam(@events, at)
   }
+
+// The tunnel starts at the shaft, and has a point every half meter.
+spec fn runs_east(tunnel: [Point]) -> Bool {
+  every i in 0..tunnel.size { tunnel[i].x == 40_00 + 50 * i }
+}
+
+// The miners can't be sent to the seam that they already have, and none that's further off is
+// denied them.
+pub proof fn lost_seam_is_new_seam(mine: Mine, theory: [Event], at: Point) {
+  spec workings = mine.workings
+  spec is_lost = workings.is_lost_seam(theory, at)
+  claim every worked in workings.tunnel {
+    if worked.x == at.x and (worked.y - at.y).abs() <= 8_00 { not is_lost }
+  }
+
+  claim if at.x >= workings.face().x and is_within(8_00, workings.face(), at) { not is_lost }
+  claim if workings.tunnel.all(worked => not is_within(8_00, worked, at)) {
+    is_lost == (rock_at(theory, at) == Rock.seam)
+  }
+}
 
 // How much of the whole cliff a theory gets right, on the same scale as a core's agreement.
 pub fn Mine.likeness(self, theory: [Event]) -> Int {
@@ -43,7 +64,7 @@ fn is_other_stone(rock: Rock?) -> Bool { rock is not none and rock != Rock.seam 
 
 // Sends miners into a history. It's none unless they lose the seam and could tunnel to it again.
 pub fn survey(events: [Event], hills: Hills) -> Mine? {
-  claim if result is some(mine) { mine.events == events }
+  claim if result is some(mine) { mine.events == events and mine.workings.hills == hills }
 
   tunnel = follow_seam(events, hills)
   if tunnel.is_empty() { return none }
@@ -56,6 +77,7 @@ pub fn survey(events: [Event], hills: Hills) -> Mine? {
 
 fn follow_seam(events: [Event], hills: Hills) -> List<Point> {
   claim every at in result { rock_at(events, at) == Rock.seam }
+  claim runs_east(result)
 
   var tunnel = List<Point>()
   var at = Point { x: shaft_x, y: seam_level }

@@ -59,6 +59,15 @@ test "the seam that the miners already have isn't a strike" {
   expect not mine.workings.strikes(mine.events, at(230, 100))
 }
 
+test "seam is lost once it's more than 8 m from the old tunnel, or from its end" {
+  workings = dropped().workings
+  expect not workings.is_lost_seam([], at(208, 100))
+  expect workings.is_lost_seam([], at(208, 100).moved(1, 0))
+  slipped: List<Event> = [:fault(100_00, 0, each(-8_00, 8_00))]
+  for y in [92, 108] { expect not workings.is_lost_seam(slipped, at(150, y)) }
+  expect [91, 109].any(y => workings.is_lost_seam(slipped, at(150, y)))
+}
+
 test "a theory's likeness is the share of the cliff that it has right" {
   mine = dropped()
   expect mine.likeness(mine.events) == perfect

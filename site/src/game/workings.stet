@@ -26,19 +26,28 @@ pub fn Workings.shaft_top(self) -> Point { Point { x: shaft_x, y: @hills.height_
 
 // The point of the old tunnel that's at x, or else its nearer end.
 pub fn Workings.tunnel_at(self, x: Int) -> Point {
+  claim @tunnel.has(result)
+
   @tunnel[((x - shaft_x) / cell).clamp(0, @tunnel.size - 1)]
 }
 
+// The claims measure with this and spell out their limits, so that they share no slip with the
+// code.
+pub spec fn is_within(limit: Int, a: Point, b: Point) -> Bool {
+  (a.x - b.x) * (a.x - b.x) + (a.y - b.y) * (a.y - b.y) <= limit * limit
+}
+
 pub fn Workings.can_reach(self, target: Point) -> Bool {
-  // The limit is spelled out here, so that the claims that rest on this don't rest on a helper.
-  spec east = target.x - @face().x
-  spec up = target.y - @face().y
-  claim if result { east * east + up * up <= 80_00 * 80_00 }
+  spec is_underground =
+    0 <= target.x <= 400_00 and 0 <= target.y <= 240_00 and target.y <= @hills.height_at(target.x)
+  claim result == (is_underground and is_within(80_00, @tunnel[@tunnel.size - 1], target))
 
   @hills.cover(target) and @face().squared_distance(target) <= reach * reach
 }
 
 pub fn Workings.is_lost_seam(self, events: [Event], at: Point) -> Bool {
+  claim result == (rock_at(events, at) == Rock.seam and not is_within(8_00, @tunnel_at(at.x), at))
+
   rock_at(events, at) == Rock.seam
     and @tunnel_at(at.x).squared_distance(at) > worked_margin * worked_margin
 }
@@ -66,16 +75,54 @@ fn is_mid_seam(events: [Event], at: Point) -> Bool {
 
 // Whether a tunnel to this target would meet the lost seam, on its way or in its chamber.
 pub fn Workings.strikes(self, events: [Event], target: Point) -> Bool {
+  spec is_on_the_way = any at in path.between(@face(), target) { @is_lost_seam(events, at) }
+  spec is_at_the_end = any at: Point { is_in_chamber(target, at) and @is_lost_seam(events, at) }
+  claim result == (is_on_the_way or is_at_the_end)
   claim if @is_lost_seam(events, target) { result }
 
   @is_lost_seam(events, target)
     or (path.between(@face(), target) + chamber(target)).any(at => @is_lost_seam(events, at))
 }
 
+// A chamber is tried every half meter, out to 3 m from its center.
+spec fn is_in_chamber(center: Point, at: Point) -> Bool {
+  claim if result {
+    (at.x - center.x).abs() <= 3_00 and (at.y - center.y).abs() <= 3_00
+  }
+
+  is_within(3_00, center, at) and is_on_grid(center, at)
+}
+
+spec fn is_on_grid(center: Point, at: Point) -> Bool {
+  (at.x - center.x) % 50 == 0 and (at.y - center.y) % 50 == 0
+}
+
 fn chamber(center: Point) -> List<Point> {
+  claim every at in result { is_in_chamber(center, at) }
+  claim every at: Point {
+    if is_in_chamber(center, at) { result.has(at) }
+  }
+
+  span = chamber_radius / cell
   var cells = List<Point>()
-  for east in -chamber_radius..=chamber_radius by cell {
-    for up in -chamber_radius..=chamber_radius by cell { cells.push(center.moved(east, up)) }
+  for east in -span..span + 1 {
+    invariant every at in cells { is_on_grid(center, at) }
+    invariant every at: Point {
+      if is_in_chamber(center, at) and at.x < center.x + east * cell { cells.has(at) }
+    }
+
+    for up in -span..span + 1 {
+      invariant every at in cells { is_on_grid(center, at) }
+      invariant every at: Point {
+        if is_in_chamber(center, at)
+            and (at.x < center.x + east * cell
+              or (at.x == center.x + east * cell and at.y < center.y + up * cell)) {
+          cells.has(at)
+        }
+      }
+
+      cells.push(center.moved(east * cell, up * cell))
+    }
   }
 
   cells.filter(at => at.squared_distance(center) <= chamber_radius * chamber_radius)
