@@ -30,12 +30,22 @@ pub fn Sample.agrees_with(self, events: [Event]) -> Bool { @rock == rock_at(even
 pub fn Core.agreement(self, theory: [Event]) -> Int {
   claim 0 <= result <= perfect
   claim (result == perfect) == @is_cut_from(theory)
+  claim if not @samples.is_empty() {
+    result
+      == @samples.count(sample => sample.rock == rock_at(theory, sample.at)) * 100_00
+        / @samples.size
+  }
 
   if @samples.is_empty() { return perfect }
   @samples.count(sample => sample.agrees_with(theory)) * perfect / @samples.size
 }
 
-pub fn Core.is_matched_by(self, theory: [Event]) -> Bool { @agreement(theory) >= close_enough }
+pub fn Core.is_matched_by(self, theory: [Event]) -> Bool {
+  spec right = @samples.count(sample => sample.rock == rock_at(theory, sample.at))
+  claim result == (10 * right >= 9 * @samples.size)
+
+  @agreement(theory) >= close_enough
+}
 
 // The cores' average agreement, in which a short one counts as much as a long one.
 pub fn fit(cores: [Core], theory: [Event]) -> Int {

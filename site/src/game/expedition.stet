@@ -113,6 +113,15 @@ pub fn Expedition.dig(edit self, theory: [Event], target: Point) -> Bool {
 pub data Verdict { has_struck: Bool, cores_matched: Size, core_count: Size, likeness: Int }
 
 pub fn Expedition.verdict(self) -> Verdict? {
+  claim (result is none) == (@ending is none)
+
+  // The tunnel is judged by the real rock, and the theory is the one that it was dug on.
+  claim if result is some(judged) and @ending is some(dug) {
+    judged.has_struck == @mine.workings.strikes(@mine.events, dug.target)
+      and judged.explains_cores() == @cores.all(core => core.is_matched_by(dug.theory))
+      and judged.likeness == @mine.likeness(dug.theory)
+  }
+
   ending = try @ending
   Verdict {
     has_struck: @mine.workings.strikes(@mine.events, ending.target),
@@ -124,10 +133,20 @@ pub fn Expedition.verdict(self) -> Verdict? {
 
 pub fn Verdict.explains_cores(self) -> Bool { @cores_matched == @core_count }
 
-pub fn Verdict.explains_cliff(self) -> Bool { @likeness >= close_enough }
+pub fn Verdict.explains_cliff(self) -> Bool {
+  claim result == (@likeness >= 90_00)
+
+  @likeness >= close_enough
+}
 
 pub fn Verdict.stars(self) -> Size {
+  claim result == star(@has_struck) + star(@cores_matched == @core_count) + star(@likeness >= 90_00)
+
   [@has_struck, @explains_cores(), @explains_cliff()].count(is_earned => is_earned)
+}
+
+spec fn star(is_earned: Bool) -> Int {
+  if is_earned { 1 } else { 0 }
 }
 
 // Wherever two cores pass through the same cell, they show the same rock.
@@ -153,5 +172,12 @@ pub proof fn the_truth_wins(expedition: Expedition) {
   claim not mine.lost_seam.is_empty()
   claim every target in mine.lost_seam {
     expedition.can_dig(mine.events, target) and mine.workings.strikes(mine.events, target)
+  }
+}
+
+// A player who has worked out the real history, and digs to its lost seam, gets all three stars.
+pub proof fn the_truth_earns_every_star(expedition: Expedition) {
+  claim if expedition.verdict() returns some(judged) {
+    if expedition.ending?.theory == expedition.mine.events { judged.stars() == 3 }
   }
 }

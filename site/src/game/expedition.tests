@@ -73,3 +73,15 @@ test "the real history earns three stars in every chapter" {
   expect expedition.dig(found.events, found.lost_seam[0])
   expect expedition.verdict()?.stars() == 3
 }
+
+fn stars_for(has_struck: Bool, cores_matched: Size, likeness: Int) -> Size {
+  Verdict { has_struck, cores_matched, core_count: 4, likeness }.stars()
+}
+
+test stars_for {
+  false, 3, 89_99 => 0
+  true, 3, 89_99  => 1
+  false, 4, 89_99 => 1
+  false, 3, 90_00 => 1
+  true, 4, 90_00  => 3
+}

@@ -46,6 +46,9 @@ pub proof fn lost_seam_is_new_seam(mine: Mine, theory: [Event], at: Point) {
 
 // How much of the whole cliff a theory gets right, on the same scale as a core's agreement.
 pub fn Mine.likeness(self, theory: [Event]) -> Int {
+  claim 0 <= result <= 100_00
+  claim if theory == @events { result == 100_00 }
+
   var tried = 0, right = 0
   for x in meter..cliff_width by 3 * meter {
     for y in meter..@workings.hills.height_at(x) by 3 * meter {

@@ -77,3 +77,21 @@ test "a theory's likeness is the share of the cliff that it has right" {
     mine.likeness([:fault(200_00, 0, 70_00), :fault(200_00, 0, 70_00), :fault(200_00, 0, 70_00)])
   expect 49_00 <= half <= 51_00
 }
+
+test "likeness counts all the rock under the hills alike, and none of the sky" {
+  mine = dropped()
+  expect mine.likeness(mine.events + [:erosion(214_00)]) == perfect
+
+  // The ground is 202 m up on average, so this leaves 60, 90 or 180 m of that.
+  level = each(60, 90, 180)
+  expect (mine.likeness(mine.events + [:erosion(level * meter)]) - level * perfect / 202).abs()
+    < 1_00
+}
+
+test "likeness looks at the cliff from edge to edge" {
+  mine = dropped()
+
+  // A dike is 10 m of the cliff's 400, and its samples are 3 m apart.
+  place = each(5_00, 123_00, 395_00)
+  expect 96_70 < mine.likeness(mine.events + [:dike(place, 0)]) < 98_00
+}

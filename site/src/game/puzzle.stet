@@ -34,8 +34,8 @@ pub fn Career.visit(edit self, puzzle: Puzzle) {
 pub fn Career.stars_in(self, wanted: Chapter) -> Stars { @best_stars.get(wanted) else 0 }
 
 pub fn Career.award(edit self, played: Chapter, stars: Stars) {
-  claim @stars_in(played) >= stars
-  claim every other: Chapter { @stars_in(other) >= old @stars_in(other) }
+  claim @stars_in(played) == max(old @stars_in(played), stars)
+  claim every other: Chapter { other == played or @stars_in(other) == old @stars_in(other) }
 
   @best_stars[played] = max(@stars_in(played), stars)
 }
