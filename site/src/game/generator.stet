@@ -1,6 +1,6 @@
 // Invents histories at random, and keeps the first that makes a good puzzle.
 import random { Rng }
-import ../geology/dial { Dial, Kind }
+import ../geology/dial { Dial, Kind, kind_of }
 import ../geology/event { Event }
 import ../geology/hills { Hills }
 import ../geology/history { rock_at }
@@ -13,6 +13,9 @@ import ./mine { Mine }
 const most_tries = 10_000
 
 pub fn generate(chapter: Chapter, seed: Seed) -> Mine {
+  claim is_worth_playing(result)
+  claim chapter.plots().has(result.events.map(kind_of))
+
   var rng = random.stream(seed, Int(chapter))
   plot = rng.choice(chapter.plots()) else panic("every chapter has a plot")
   hills = Hills { summit: rng.below(cliff_width), knoll: rng.below(cliff_width) }
@@ -25,6 +28,8 @@ pub fn generate(chapter: Chapter, seed: Seed) -> Mine {
 }
 
 fn invent(plot: [Kind], chapter: Chapter, edit rng: Rng) -> List<Event> {
+  claim result.map(kind_of) == plot
+
   worn_level = pick(:level, 135 * meter, 165 * meter, edit rng)
   var events = List<Event>()
   for kind in plot {
@@ -82,7 +87,19 @@ fn either_sign(dial: Dial, low: Int, high: Int, edit rng: Rng) -> Int {
 
 // A mine is always fair. A good one also has room to work in, a seam that has really gone
 // somewhere, and no event that has left too little trace to be found.
+spec fn is_worth_playing(mine: Mine) -> Bool {
+  face = mine.workings.face()
+  has_room = 150_00 <= face.x <= 240_00
+    and every at in mine.workings.tunnel { 55_00 <= at.y <= 150_00 }
+  has_gone = mine.lost_seam.size >= 30 and every at in mine.lost_seam { face.distance(at) >= 20_00 }
+  has_room and has_gone and every i in 0..mine.events.size {
+    mine.likeness(mine.events[..i] + mine.events[i + 1..]) < 98_00
+  }
+}
+
 fn is_good_puzzle(mine: Mine) -> Bool {
+  claim result == is_worth_playing(mine)
+
   face = mine.workings.face()
   150 * meter <= face.x <= 240 * meter
     and mine.workings.tunnel.all(at => 55 * meter <= at.y <= 150 * meter)

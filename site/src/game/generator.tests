@@ -35,3 +35,22 @@ test "a thrust puts the seam above or below the old tunnel" {
   found = generate(:thrust, seed)
   expect found.lost_seam.any(at => at.x < found.workings.face().x)
 }
+
+test "a history is thrown out if any one of its events leaves next to no trace" {
+  drop = Event.fault(200_00, 0, -30_00)
+  expect is_kept([drop]) and is_kept([:tilt(4_0), drop, :dike(300_00, 0)])
+
+  // A tilt by nothing, a dike that's half out of the cliff, and a flood with nothing to fill.
+  idle = each(Event.tilt(0), Event.dike(0, 0), Event.flood(150_00))
+  expect not is_kept([idle, drop]) and not is_kept([drop, idle])
+}
+
+test "a history is thrown out if the seam has hardly moved, or its wall is off to one side" {
+  expect is_kept([:fault(200_00, 0, -20_00)]) and not is_kept([:fault(200_00, 0, -19_00)])
+  expect is_kept([:fault(150_00, 0, -30_00)]) and not is_kept([:fault(149_00, 0, -30_00)])
+  expect is_kept([:fault(240_00, 0, -30_00)]) and not is_kept([:fault(241_00, 0, -30_00)])
+}
+
+fn is_kept(events: [Event]) -> Bool {
+  is_good_puzzle(mine.survey(events, Hills { summit: 0, knoll: 0 }) else panic("it's in reach"))
+}
