@@ -1,4 +1,7 @@
 import ../geology/dial { settings }
+import ../geology/event { Easting, Throw }
+import ../geology/history { rock_at }
+import ../geology/rock { Rock }
 
 const face = Point { x: 200_00, y: 130_00 }
 
@@ -17,6 +20,18 @@ test "a knob that's put back where it was changes nothing, whatever came later" 
   events = [on_notches(first)] + later[..min(later.size, 7)]
   for knob in guide(events, 0, face).knobs {
     expect dragged(events, 0, face, knob.grip, knob.at) == events[0]
+  }
+}
+
+test "a dike's knobs and line are in its basalt, wherever later events have moved it" (
+  x: Easting,
+  lean: Slant,
+  slip: Throw,
+) {
+  events: List<Event> = [:dike(x, lean), :fold(90_00, 20_00, 200_00), :fault(150_00, 30_0, slip)]
+  shown = guide(events, 0, face)
+  for place in shown.knobs.map(it => it.at) + shown.lines.flat_map(line => line) {
+    expect rock_at(events, place) == Rock.basalt
   }
 }
 

@@ -80,3 +80,38 @@ pub proof fn movement_is_reversible(event: Event, at: Point) {
   claim event.source(event.carry(at)) == at
   claim event.carry(event.source(at)) == at
 }
+
+// A plane crosses the seam's first level at its place. Above that, it's never on the side that it
+// leans away from, and below it's never on the other.
+pub proof fn planes_lean_as_told(x: Easting, lean: Slant, y: i32) {
+  spec east = plane_x(x, lean, y) - x
+  claim if y == 100_00 or lean == 0 { east == 0 }
+  claim if (y > 100_00) == (lean > 0) { east >= 0 } else { east <= 0 }
+}
+
+// Rock goes the way that the words on the page say.
+pub proof fn rock_moves_as_told(event: Event, x: i32, y: i32) {
+  spec from = Point { x, y }
+  spec to = event.carry(from)
+
+  // Tilts and folds move rock straight up or down, and not at all at the shaft.
+  claim if event is :tilt(_) | :fold(_, _, _) {
+    to.x == x and if x == 40_00 { to.y == y }
+  }
+
+  claim if event is :tilt(angle) {
+    if (x > 40_00) == (angle > 0) { to.y >= y } else { to.y <= y }
+  }
+
+  // A fault leaves its west side alone, and slides the east along its plane by just its slip.
+  claim if event is :fault(place, lean, throw) {
+    gap = x - plane_x(place, lean, y)
+    if gap > 0 {
+      to.y == y + throw and to.x - plane_x(place, lean, to.y) == gap
+    } else {
+      to == from
+    }
+  }
+
+  claim if event is :erosion(_) | :flood(_) | :dike(_, _) { to == from }
+}

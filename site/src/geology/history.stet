@@ -1,6 +1,6 @@
 // A history is a list of events, oldest first. Everything that the page says about rock, whether
 // it's real or the player's theory, comes from `grain_at`.
-import ./event { Event, worn_surface }
+import ./event { Event, plane_x, worn_surface }
 import ./point { Point }
 import ./rock { Grain, Rock, old_bed_at }
 
@@ -39,13 +39,15 @@ pub proof fn events_apply_in_order(events: [Event], step: Size, at: Point) {
   }
 
   // A flood leaves older rock alone, and fills the rest with fresh beds that nothing has moved.
-  claim if event is :flood(_) {
-    if before is none { after?.origin == at } else { after == before }
+  claim if event is :flood(level) {
+    rock: Rock = if at.y < level { :pebbles } else { :chalk }
+    if before is none { after == Grain { rock, origin: at } } else { after == before }
   }
 
-  // A dike needs rock to cut through, and leaves either that rock or basalt.
-  claim if event is :dike(_, _) {
-    after == before or (before is not none and after?.rock == Rock.basalt)
+  // A dike needs rock to cut through, and turns just what's within 5 m of its plane to basalt.
+  claim if event is :dike(x, lean) {
+    is_cut = before is not none and (at.x - plane_x(x, lean, at.y)).abs() <= 5_00
+    if is_cut { after == Grain { rock: :basalt, origin: at } } else { after == before }
   }
 
   // No event makes gold.

@@ -55,6 +55,13 @@ test "a dike cuts only the rock that's older than it" {
   expect rock_at([wear, bury, intrude], at(306, 170)) == Rock.chalk
 }
 
+test "a dike that leans east has its top to the east" {
+  leaning = Event.dike(200_00, 45_0)
+  expect rock_at([leaning], at(250, 150)) == Rock.basalt
+  expect rock_at([leaning], at(150, 50)) == Rock.basalt
+  expect rock_at([leaning], at(150, 150)) == Rock.bluestone
+}
+
 test "a grain that's carried forward is found there, unless an event destroyed it" (
   events: List<Event>,
   x: u16,

@@ -25,9 +25,9 @@ pub fn Point.distance(self, other: Point) -> Int {
 pub type Slant = Int where -60 * degree <= it <= 60 * degree
 
 const unit = 1024
-const tangents: List<Int> = List.filled_by(60 * degree + 1, tangent)
+const tangents: List<Size> = List.filled_by(60 * degree + 1, tangent)
 
-fn tangent(angle: Int) -> Int {
+fn tangent(angle: Int) -> Size {
   ((F64(angle) / F64(degree)).to_radians().tan() * F64(unit)).round().to_int_clamped()
 }
 
