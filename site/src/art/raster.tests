@@ -1,3 +1,5 @@
+import ../geology/rock { Rock }
+
 // At this width a pixel is two meters across.
 const width = 200
 
@@ -18,6 +20,16 @@ test "open air is clear, and rock is solid" {
   pixels = paint([:erosion(150_00)], width)
   expect pixel(pixels, 100, 160)[3] == 0
   expect pixel(pixels, 100, 140)[3] == 255
+}
+
+test "the last of eight events is painted, and so is the first" {
+  slips = List.filled_by(8, i => Event.fault((40 + 40 * i) * meter, 0, -10 * meter))
+  pixels = paint(slips, width)
+  for i in 0..=8 { expect is_gold(pixel(pixels, 20 + 40 * i, 100 - 10 * i)) }
+}
+
+test "no two rocks have the same color" {
+  expect Set.of(Rock.all.map(pigment.channels)).size == Rock.all.size
 }
 
 test "any history can be painted" (events: List<Event>) {
