@@ -1,0 +1,145 @@
+// The canvas and the tray against the rules, on a cliff with six events. These tests work the rock
+// out as native code, and the page does as JavaScript and Wasm, so they also show that those agree.
+import test_tabs { BrowserTab, css, wait }
+import ../art/pigment
+import ../game/generator
+import ../geology/event { Event }
+import ../geology/history { rock_at }
+import ../geology/point { Point, meter }
+import ../geology/rock { Rock }
+import ../helpers { add, color, dig, drill_at, open, shows, steps, suggests_seam }
+
+with test_tabs
+
+// This has a fold, a fault, erosion, a flood, a dike and another fault.
+const deep_seed = 3
+
+fn open_deep() -> BrowserTab { open("/?chapter=deep&cliff={deep_seed}") }
+
+fn real_rock(events: [Event], x: Int, y: Int) -> Rock? {
+  rock_at(events, Point { x: x * meter, y: y * meter })
+}
+
+// A rock's pattern or a line between beds may spoil one pixel, but not all of these.
+fn shows_near(tab: BrowserTab, x: Int, y: Int, rock: Rock) -> Bool {
+  [(0, 0), (1, 0), (0, 1), (-1, 0), (0, -1)].any(((east, up)) => shows(tab, x + east, y + up, rock))
+}
+
+test "two holes that cross show the same rock where they meet, and neither covers the other" {
+  set_time_limit(120s)
+  found = generator.generate(:deep, deep_seed)
+  tab = open_deep()
+
+  // The slanted hole starts 110 m west of the upright one, and so meets it 110 m down.
+  holes = [(300, 0), (190, 45)]
+  y = found.workings.hills.height_at(190 * meter) / meter - 110
+  expect real_rock(found.events, 300, y) == Rock.sandstone
+  expect not shows_near(tab, 300, y, :sandstone)
+  first = each(0, 1)
+  drill_at(tab, holes[first].0, bearing: holes[first].1)
+  expect shows_near(tab, 300, y, :sandstone)
+
+  // This follows the first core through both edges of the second, and their casings.
+  track = List.filled_by(21, i => (300 + first * (i - 10), y - (i - 10)))
+  alone = track.map(((east, up)) => color(tab, east, up))
+  drill_at(tab, holes[1 - first].0, bearing: holes[1 - first].1)
+  expect tab.is_visible("4 of 6 boreholes left")
+  expect track.map(((east, up)) => color(tab, east, up)) == alone
+}
+
+test "a core has the real rock all the way down, on the canvas and in the tray" {
+  set_time_limit(120s)
+  found = generator.generate(:deep, deep_seed)
+  tab = open_deep()
+  drill_at(tab, 230)
+  for y in 40..200 by 8 {
+    expect shows_near(tab, 230, y, real_rock(found.events, 230, y) else panic("it's underground"))
+  }
+
+  // The tray has a block for each bed, as wide as its count of half-meter cells.
+  top = (found.workings.hills.height_at(230 * meter) + 25) / 50 * 50
+  cells = List.filled_by(361, i => rock_at(found.events, Point { x: 230_00, y: top - 50 * i }))
+  blocks = ".core:last-child svg:first-of-type rect"
+  var drawn = List<Text?>()
+  for i in 1..=tab.count(css(blocks)) {
+    block = css("{blocks}:nth-of-type({i})")
+    expect tab.attribute(block, "x") == "{drawn.size}"
+    drawn.grow_by(tab.attribute(block, "width")?.to_int() else 0, tab.attribute(block, "fill"))
+  }
+
+  expect drawn == cells.map(cell => cell.map(fill_of))
+}
+
+fn fill_of(rock: Rock) -> Text {
+  (red, green, blue) = pigment.channels(rock)
+  "rgb({red} {green} {blue})"
+}
+
+test "the revealed cliff is the real history from edge to edge" {
+  set_time_limit(120s)
+  found = generator.generate(:deep, deep_seed)
+  tab = open_deep()
+  dig(tab)
+  var seen = Set<Rock>()
+  for x in 25..400 by 25 {
+    for y in 20..190 by 21 {
+      // The old tunnel is drawn over the rock.
+      at = Point { x: x * meter, y: y * meter }
+      if found.workings.tunnel_at(at.x).distance(at) < 3 * meter { continue }
+      rock = real_rock(found.events, x, y) else panic("it's underground")
+      expect shows_near(tab, x, y, rock)
+      seen.add(rock)
+    }
+  }
+
+  expect seen.size == Rock.all.size
+}
+
+// A finished game, as the page saves it. Its theory is two tilts that cancel, and then the truth.
+const won_game = `
+  {"deep 3":{
+  "holes":[{"rig":"surface","x":30000,"bearing":-20},{"rig":"tunnel","x":15000,"bearing":70}],
+  "steps":[
+    {"id":8,"event":{"tilt":100}},
+    {"id":7,"event":{"tilt":-100}},
+    {"id":1,"event":{"fold":[28100,1600,19600]}},
+    {"id":2,"event":{"fault":[17600,-310,-4800]}},
+    {"id":3,"event":{"erosion":16500}},
+    {"id":4,"event":{"flood":17700}},
+    {"id":5,"event":{"dike":[20100,-270]}},
+    {"id":6,"event":{"fault":[31100,-420,-4700]}}
+  ],
+  "target":{"x":24250,"y":4200}
+  }}
+  `
+
+test "a saved game with eight events keeps its stars, and its theory is drawn to the last one" {
+  set_time_limit(120s)
+  tab = open_deep()
+  tab.store(:local, "games", won_game)
+  tab.reload()
+  expect tab.texts(css(".stars .earned")) == [
+    "The tunnel struck the seam.",
+    "Your theory matched 5 of 5 cores.",
+    "It had 100% of the cliff right.",
+  ]
+
+  // The last fault has dropped the seam to the cliff's foot, in the far east.
+  tab.type("Compare", "0")
+  wait(1s)
+  expect suggests_seam(tab, 397, 7) and suggests_seam(tab, 315, 66)
+}
+
+test "a dike that's said to lean east is drawn with its top to the east" {
+  tab = open()
+  add(tab, "Dike")
+  tab.type("Lean", "450")
+  expect steps(tab) == ["1. Dike at 280 m, leans 45° east"]
+
+  // This puts the knobs away. Basalt is the darkest of the pale rocks.
+  tab.click("Adjust 1. Dike")
+  wait(1s)
+  expect color(tab, 330, 150).r < 175 and color(tab, 230, 150).r > 175
+  helpers.point(tab, 330, 150)
+  expect tab.texts(css(".caption")) == ["Your theory has basalt here."]
+}
