@@ -52,6 +52,8 @@ pub fn Hole.collar(self, workings: Workings) -> Point {
 
 // The point where it ends, which is short of the rig's range if it would leave the cliff.
 pub fn Hole.tip(self, workings: Workings) -> Point {
+  claim result == @collar(workings) or workings.hills.cover(result)
+
   collar = @collar(workings)
   angle = F64(@bearing).to_radians()
   var tip = collar

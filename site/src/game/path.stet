@@ -4,22 +4,61 @@ import ../geology/point { Point }
 
 pub const cell = 50
 
-pub fn snap(at: Point) -> Point { Point { x: cell * cell_of(at.x), y: cell * cell_of(at.y) } }
+pub fn snap(at: Point) -> Point {
+  claim (result.x - at.x).abs() <= 25 and (result.y - at.y).abs() <= 25
+
+  Point { x: cell * cell_of(at.x), y: cell * cell_of(at.y) }
+}
 
 fn cell_of(length: Int) -> Int { (length + cell / 2).floor_div(cell) }
 
 spec fn are_neighbors(a: Point, b: Point) -> Bool { (a.x - b.x).abs() + (a.y - b.y).abs() == cell }
 
+// The line from start to end passes through this cell's square, or touches its corner.
+spec fn is_on_line(at: Point, start: Point, end: Point) -> Bool {
+  (width, height) = ((end.x - start.x).abs(), (end.y - start.y).abs())
+  min(start.x, end.x) <= at.x <= max(start.x, end.x)
+    and min(start.y, end.y) <= at.y <= max(start.y, end.y)
+    and is_near_diagonal((at.x - start.x).abs(), (at.y - start.y).abs(), width, height)
+}
+
+spec fn is_near_diagonal(x: Int, y: Int, width: Int, height: Int) -> Bool {
+  opaque
+  2 * (x * height - y * width).abs() <= cell * (width + height)
+}
+
+// A step toward the side by which the diagonal leaves a cell stays near it.
+proof fn steps_stay_near(x: Int, y: Int, width: Int, height: Int) {
+  require 0 <= x <= width and 0 <= y <= height and is_near_diagonal(x, y, width, height)
+
+  spec leaves_sideways = (2 * x + cell) * height < (2 * y + cell) * width
+  claim if x + cell <= width and (y == height or leaves_sideways) {
+    is_near_diagonal(x + cell, y, width, height)
+  }
+
+  claim if y + cell <= height and (x == width or not leaves_sideways) {
+    is_near_diagonal(x, y + cell, width, height)
+  }
+}
+
 // The cells along a straight line, from one end to the other.
 pub fn between(from: Point, to: Point) -> List<Point> {
   claim result.first() == snap(from) and result.last() == snap(to)
   claim every i in 1..result.size { are_neighbors(result[i - 1], result[i]) }
+  claim every place in result { is_on_line(place, snap(from), snap(to)) }
+  claim every place in result { place.x % 50 == 0 and place.y % 50 == 0 }
 
   (start, end) = (snap(from), snap(to))
   (width, height) = ((end.x - start.x).abs(), (end.y - start.y).abs())
   var at = start
   var cells: List<Point> = [start]
   while at != end {
+    invariant at.x % 50 == 0 and at.y % 50 == 0
+    invariant is_on_line(at, start, end)
+    invariant every place in cells { is_on_line(place, start, end) }
+
+    proof steps_stay_near((at.x - start.x).abs(), (at.y - start.y).abs(), width, height)
+
     // It steps whichever way the line leaves this cell first.
     across = (2 * (at.x - start.x).abs() + cell) * height
     along = (2 * (at.y - start.y).abs() + cell) * width

@@ -22,3 +22,20 @@ test "a path from west to east shares a cell with one from top to bottom" (
   down = between(at(Int(top) * 10, 2550), at(Int(bottom) * 10, 0))
   expect across.any(place => down.has(place))
 }
+
+// Positive if c is to the left of the line from a to b, and negative if it's to the right.
+fn side(a: Point, b: Point, c: Point) -> Int {
+  (b.x - a.x) * (c.y - a.y) - (b.y - a.y) * (c.x - a.x)
+}
+
+test "in a small grid, every two lines that cross share a cell, even at the shallowest angle" {
+  grid = List.filled_by(25, i => at(i % 5 * cell, i / 5 * cell))
+  lines = grid.flat_map(from => grid.map(to => (from, to, between(from, to))))
+  for (a, b, first) in lines {
+    for (c, d, second) in lines {
+      if side(a, b, c) * side(a, b, d) < 0 and side(c, d, a) * side(c, d, b) <= 0 {
+        expect first.any(place => second.has(place))
+      }
+    }
+  }
+}
