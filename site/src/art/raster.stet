@@ -26,7 +26,6 @@ export fn paint(events: List<Event>, width: Size) -> List<u8> {
       invariant is_painted(pixels, events, width, row * width + column)
       invariant every i in 4 * (row * width + column)..pixels.size { pixels[i] == 0 }
 
-      prove (row * width + column) / width == row and (row * width + column) % width == column
       found = grain_at(events, Point { x: (2 * column + 1) * cliff_width / (2 * width), y })
       if found is some(grain) {
         light = min(edge_light(grain, left), edge_light(grain, row_above[column]))

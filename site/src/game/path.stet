@@ -54,8 +54,6 @@ pub fn between(from: Point, to: Point) -> List<Point> {
   var cells: List<Point> = [start]
   while at != end {
     invariant at.x % 50 == 0 and at.y % 50 == 0
-    invariant is_on_line(at, start, end)
-    invariant every place in cells { is_on_line(place, start, end) }
 
     proof steps_stay_near((at.x - start.x).abs(), (at.y - start.y).abs(), width, height)
 

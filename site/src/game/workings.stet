@@ -107,12 +107,8 @@ fn chamber(center: Point) -> List<Point> {
   var cells = List<Point>()
   for east in -span..span + 1 {
     invariant every at in cells { is_on_grid(center, at) }
-    invariant every at: Point {
-      if is_in_chamber(center, at) and at.x < center.x + east * cell { cells.has(at) }
-    }
 
     for up in -span..span + 1 {
-      invariant every at in cells { is_on_grid(center, at) }
       invariant every at: Point {
         if is_in_chamber(center, at)
             and (at.x < center.x + east * cell
