@@ -38,3 +38,9 @@ test "a film goes from flat beds to the whole history" {
   expect Frame { events, step: 2, fraction: 1.0 }.so_far() == events
   expect Frame { events, step: 3, fraction: 0.0 }.so_far() == events
 }
+
+test "each step ends on the history up to that event" (events: List<Event>) {
+  for step in 0..=events.size {
+    expect Frame { events, step, fraction: 1.0 }.so_far() == events[..step]
+  }
+}

@@ -37,6 +37,35 @@ test "stars are kept, and the next chapter starts hidden and fresh" {
   expect tab.texts(role(:menuitem))[..2] == ["1. The Wall ★★★", "2. Leaning Ground ☆☆☆"]
 }
 
+test "a chapter shows the most stars that any one of its cliffs has earned" {
+  set_time_limit(120s)
+  tab = open()
+  dig(tab)
+  expect first_chapter(tab) == "1. The Wall ☆☆☆"
+
+  // This is the same cliff again, with its game forgotten.
+  tab.store(:local, "games", none)
+  add_fault(tab, -45, -44)
+  dig(tab)
+  expect first_chapter(tab) == "1. The Wall ★★☆"
+  tab.store(:local, "games", none)
+  dig(tab)
+  expect tab.count(css(".earned")) == 0 and first_chapter(tab) == "1. The Wall ★★☆"
+}
+
+fn first_chapter(tab: BrowserTab) -> Text {
+  tab.click("Chapters")
+  entry = tab.texts(role(:menuitem))[0]
+  tab.press("escape")
+  entry
+}
+
+test "a game is saved under its chapter and its whole seed" {
+  tab = open("/?chapter=slope&cliff=987654")
+  tab.click("Drill here")
+  expect (tab.stored(:local, "games") else "").starts_with(`{"slope 987654":`)
+}
+
 test "a new cliff in the middle of drilling starts clean, and Back returns to the old one" {
   tab = open()
   tab.click("Drill here")

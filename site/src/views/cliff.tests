@@ -56,18 +56,23 @@ test "a core has the real rock all the way down, on the canvas and in the tray" 
     expect shows_near(tab, 230, y, real_rock(found.events, 230, y) else panic("it's underground"))
   }
 
-  // The tray has a block for each bed, as wide as its count of half-meter cells.
   top = (found.workings.hills.height_at(230 * meter) + 25) / 50 * 50
   cells = List.filled_by(361, i => rock_at(found.events, Point { x: 230_00, y: top - 50 * i }))
-  blocks = ".core:last-child svg:first-of-type rect"
-  var drawn = List<Text?>()
-  for i in 1..=tab.count(css(blocks)) {
-    block = css("{blocks}:nth-of-type({i})")
-    expect tab.attribute(block, "x") == "{drawn.size}"
-    drawn.grow_by(tab.attribute(block, "width")?.to_int() else 0, tab.attribute(block, "fill"))
+  expect strip(tab, ".core:last-child .strips svg:first-of-type")
+    == cells.map(cell => cell.map(fill_of))
+}
+
+// The color of each half-meter cell in one of the tray's strips, which has a block for each bed.
+fn strip(tab: BrowserTab, selector: Str) -> List<Text?> {
+  var cells = List<Text?>()
+  for i in 1..=tab.count(css("{selector} rect")) {
+    block = css("{selector} rect:nth-of-type({i})")
+    expect tab.attribute(block, "x") == "{cells.size}"
+    cells.grow_by(tab.attribute(block, "width")?.to_int() else 0, tab.attribute(block, "fill"))
   }
 
-  expect drawn == cells.map(cell => cell.map(fill_of))
+  expect not cells.is_empty()
+  cells
 }
 
 fn fill_of(rock: Rock) -> Text {
@@ -124,10 +129,16 @@ test "a saved game with eight events keeps its stars, and its theory is drawn to
     "It had 100% of the cliff right.",
   ]
 
-  // The last fault has dropped the seam to the cliff's foot, in the far east.
+  expect strip(tab, ".core:nth-child(4) .strips svg:last-of-type")
+    == strip(tab, ".core:nth-child(4) .strips svg:first-of-type")
+
+  // The last fault has dropped the seam to the cliff's foot, in the far east. That's so in the
+  // quick picture, and in the sharp one that follows.
   tab.type("Compare", "0")
-  wait(1s)
-  expect suggests_seam(tab, 397, 7) and suggests_seam(tab, 315, 66)
+  for _ in 0..2 {
+    expect suggests_seam(tab, 399, 5) and suggests_seam(tab, 315, 66)
+    wait(1s)
+  }
 }
 
 test "a dike that's said to lean east is drawn with its top to the east" {

@@ -124,6 +124,15 @@ test "fine-tuning waits for a good fit, and then finishes the job as one step to
   expect steps(tab)[0].ends_with("east down 41 m")
 }
 
+test "fine-tuning is offered at a fit of 70%, and not at 69%" {
+  tab = open()
+  drill_at(tab, 300)
+  add_fault(tab, 24, -39)
+  expect tab.texts(css(".fit b")) == ["69%"] and tab.is_disabled("Fine-tune")
+  set_meters(tab, "Slip", -40)
+  expect tab.texts(css(".fit b")) == ["70%"] and tab.is_enabled("Fine-tune")
+}
+
 test "fine-tuning doesn't overwrite a change that's made while it works" {
   tab = open()
   drill_at(tab, 300)

@@ -45,6 +45,8 @@ test "the caption names the rock under the pointer, and gives away nothing that'
   expect tab.texts(css(".caption")) == ["Your theory has greensand here."]
   point(tab, 41, 130)
   expect tab.texts(css(".caption")) == ["This is sandstone, as your theory says."]
+  point(tab, 45, 130)
+  expect tab.texts(css(".caption")) == ["Your theory has sandstone here."]
   point(tab, 218, 100)
   expect tab.texts(css(".caption")) == ["This is bluestone, but your theory has gold seam."]
 }

@@ -69,6 +69,17 @@ test "the target stays on the theory's seam, and within reach" {
   expect readings(tab) == ["1 m east, 30 m down"]
 }
 
+test "the tunnel's reach is drawn 80 m from the wall" {
+  tab = open()
+  tab.click("2. Explain")
+  spots = [(211, 177), (211, 180), (211, 183), (211, 20), (211, 17)]
+  before = spots.map(((x, y)) => color(tab, x, y))
+  tab.click("3. Tunnel")
+  for i, (x, y) in spots {
+    expect (color(tab, x, y) != before[i]) == ((y - 100).abs() == 80)
+  }
+}
+
 test "there's nowhere to dig if the theory's seam is out of reach" {
   tab = open()
   add_fault(tab, -60, -70)
