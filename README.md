@@ -24,19 +24,24 @@ It's written in Stet, whose pages are experimental. It has been tried only in Ch
 
 ## The rules that it keeps
 
-The proofs cover every call that returns. They don't show that nothing panics.
+The proofs cover every call that returns. They don't show that nothing panics. They stop at the
+page's state and views, so it's only tested that those pass the rules the right things, and show
+what comes back.
 
 | Rule | Proved | Only tested |
 |-|-|-|
-| **Every core is cut from the same history.** | Every sample of every core is the rock that the mine's history leaves at that spot. Drilling and digging change neither the history nor the earlier cores. | That the canvas and the tray draw those rocks in those places. |
-| **Crossing boreholes agree.** | Two cores show the same rock in any half-meter cell that they share. A borehole is an unbroken chain of cells from end to end, with no diagonal steps. | That two chains which cross do share a cell, and that a chain keeps to its line. |
-| **Events apply in order, and only to rock that exists.** | Each event acts on just what the ones before it left. Tilts, folds and faults move rock without losing or making any. Erosion takes only what's above its surface, a flood fills only open space, a dike replaces only rock, and nothing makes gold. | How far each event moves the rock, where its surfaces lie, and that the list on the page is the order that's used. |
-| **The lost seam is within reach.** | In every mine, the old tunnel is in the seam and ends at other stone, and there's lost seam underground within 80 m of that wall. The real history matches every core, the miners will dig where it says, and that tunnel strikes. | That the generator finds such a history. It checks each one that it invents, and would panic after 10,000 failures. Also that the player's dials can be set to it, and that a wrong tunnel misses. |
-| **A few holes, and one tunnel.** | An expedition never has more holes than it's allowed, and can't drill or dig after its tunnel. | That this holds across reloads and tabs, and that the theory is frozen afterward. |
-| **Fine-tune does no harm.** | It never lowers the fit, and keeps the events' kinds and order. | That it helps. |
+| **Every core is cut from the same history.** | Every sample of every core is the rock that the mine's history leaves at that spot, and each hole has a core from its collar to its tip. Drilling and digging change neither the history nor the earlier cores. Each pixel of a history's picture has the color of the rock that the whole history leaves there, or that color in shade. | Where a hole's collar and tip are, and where the three given cores run. That each rock has its own color, and that the canvas and the tray put the right pictures in the right places. |
+| **Crossing boreholes agree.** | Two cores show the same rock in any half-meter cell that they share. A borehole is an unbroken chain of cells with no diagonal steps, and the straight line between its end cells touches every one. | That two chains which cross do share a cell, and that on the canvas neither core covers the other. |
+| **Events apply in order, and only to rock that exists.** | Each event acts on just what the ones before it left. Tilts, folds and faults move rock without losing or making any. A fault moves only its east side, up or down by just its slip, and no tilt or plane goes the wrong way. Erosion takes just what's above its surface. A flood fills just the open space, with pebbles below its level and chalk above. A dike replaces just the rock within 5 m east or west of its plane. Nothing makes gold. | How steep an angle is, the shapes of folds and worn ground, and the old beds' heights. That the words and the knobs agree with the rock, and that the list on the page is the order that's used. |
+| **The lost seam is within reach.** | In every mine, the old tunnel is in the seam and ends at other stone, and there's lost seam underground within 80 m of that wall. The miners will dig to it on the real history, and that tunnel strikes. | That the generator finds such a history. It checks each one that it invents as the page runs, and would panic after 10,000 failures. Also that the player's dials can be set to it, and that the page offers all the spots that the miners would dig to. |
+| **Every event leaves a trace.** | A cliff follows one of its chapter's plots, and without any one of its events, under 98% of it would be right. The generator checks the second on every call. | How the share of the cliff that's right is measured, which is by a sample every 3 m. |
+| **The stars are earned.** | A tunnel strikes if, and only if, the real history has lost seam in a cell on its way or within 3 m of its end. The second star takes 90% of the samples in every core, and the third a score of 90% for the cliff. All are judged on the theory and the tunnel as they were dug, and digging on the real history earns all three. Awarding stars never lowers a chapter's best. | That score's measure, as above. Only its range is proved, and that the real history gets 100%. |
+| **A few holes, and one tunnel.** | An expedition never has more holes than it's allowed, or the same one twice. A move on a saved game is made if, and only if, that save allows it, and after the tunnel nothing changes its holes, its theory or its tunnel. A fair save comes back with just its own holes and tunnel. | That the page saves only by such moves, across reloads and tabs, even in a tab that has missed another's save. That it asks before it digs. |
+| **A seed always means the same cliff.** | Nothing. | 61 cliffs in each chapter, with three cores from each, match a record in game/seeds.tests. A finished game, written out as it's saved, keeps its stars. |
+| **Fine-tune does no harm.** | It never lowers the fit, and keeps the events' kinds and order. | That it helps, that it's offered from 70%, and that the fit is the cores' average. |
 
-A core's agreement is proved to be 100% just when every sample matches. The other percentages, the
-stars, the notes on missing and repeated beds, and all the controls are only tested.
+The notes on missing and repeated beds, the replay and all the controls are only tested. A browser
+has no lock on its storage, so if two tabs save within a few milliseconds, one move may be lost.
 
 ## What I decided
 
@@ -45,15 +50,25 @@ stars, the notes on missing and repeated beds, and all the controls are only tes
   the part that the player knows stays still while they work.
 - The miners dig only to where the theory has seam, so finding gold with a drill isn't enough. The
   tunnel strikes if it meets the lost seam on its way, or within 3 m of its end.
+- Seam is *lost* if it's more than 8 m above or below the old tunnel, or beyond an end of it and
+  more than 8 m from that end. Nearer seam is what the miners already have, so it can't be aimed at
+  or struck.
 - A hole that has been drilled can't be taken back, or drilled again. A theory has up to 8 events.
 - The answer is worked out in the browser, so nothing stops someone who wants to cheat.
+
+**An open question:** should a sliver of the old seam count as a strike? Where a fault lies almost
+along the beds, the old seam tapers on for more than 8 m past the wall, and by the rule above its
+tip is lost seam. A tunnel that clips it then strikes on a wrong theory. Of the first 3,000 cliffs
+in each chapter, 101 in chapter 3 have such a tip (cliff 163 is one), 4 in chapter 4, and none in
+the others. It's left so, since ruling it out would change either those cliffs or saved verdicts.
 
 ## The code
 
 In site/src, `geology/` works out the rock, and `game/` has the mine, the cores and the scoring.
-Those two have no vars or views, and hold all the claims. `art/` paints, `state/` has the vars and
-what's saved, and `views/` has the markup. A saved game names its cliff by a seed, so a change to the
-generator changes the cliffs under people's saved games and links.
+Those two have no vars or views, and hold all the claims but the picture's, in art/raster.stet.
+`art/` paints, `state/` has the vars and what's saved, and `views/` has the markup. A saved game
+names its cliff by a seed, so a change to the generator, the rock or the holes changes what's under
+people's saved games and links. game/seeds.tests is there to fail when that happens.
 
 It uses Stet's look, icons, tabs, menus, dialog, toasts, tooltips, shortcuts, extra/sortable and
 extra/undo. It leaves extra/zoomable, because a drag on the cliff aims the rig or moves a knob, and
