@@ -35,7 +35,7 @@ what comes back.
 | **Events apply in order, and only to rock that exists.** | Each event acts on just what the ones before it left. Tilts, folds and faults move rock without losing or making any. A fault moves only its east side, up or down by just its slip, and no tilt or plane goes the wrong way. Erosion takes just what's above its surface. A flood fills just the open space, with pebbles below its level and chalk above. A dike replaces just the rock within 5 m east or west of its plane. Nothing makes gold. | How steep an angle is, the shapes of folds and worn ground, and the old beds' heights. That the words and the knobs agree with the rock, and that the list on the page is the order that's used. |
 | **The lost seam is within reach.** | In every mine, the old tunnel is in the seam and ends at other stone, and there's lost seam underground within 80 m of that wall. The miners will dig to it on the real history, and that tunnel strikes. | That the generator finds such a history. It checks each one that it invents as the page runs, and would panic after 10,000 failures. Also that the player's dials can be set to it, and that the page offers all the spots that the miners would dig to. |
 | **Every event leaves a trace.** | A cliff follows one of its chapter's plots, and without any one of its events, under 98% of it would be right. The generator checks the second on every call. | How the share of the cliff that's right is measured, which is by a sample every 3 m. |
-| **The stars are earned.** | A tunnel strikes if, and only if, the real history has lost seam in a cell on its way or within 3 m of its end. The second star takes 90% of the samples in every core, and the third a score of 90% for the cliff. All are judged on the theory and the tunnel as they were dug, and digging on the real history earns all three. Awarding stars never lowers a chapter's best. | That score's measure, as above. Only its range is proved, and that the real history gets 100%. |
+| **The stars are earned.** | A tunnel strikes if, and only if, the real history has lost seam on its way or within 3 m of its end, looking every half meter. The second star takes 90% of the samples in every core, and the third a score of 90% for the cliff. All are judged on the theory and the tunnel as they were dug, and digging on the real history earns all three. Awarding stars never lowers a chapter's best. | That score's measure, as above. Only its range is proved, and that the real history gets 100%. |
 | **A few holes, and one tunnel.** | An expedition never has more holes than it's allowed, or the same one twice. A move on a saved game is made if, and only if, that save allows it, and after the tunnel nothing changes its holes, its theory or its tunnel. A fair save comes back with just its own holes and tunnel. | That the page saves only by such moves, across reloads and tabs, even in a tab that has missed another's save. That it asks before it digs. |
 | **A seed always means the same cliff.** | Nothing. | 61 cliffs in each chapter, with three cores from each, match a record in game/seeds.tests. A finished game, written out as it's saved, keeps its stars. |
 | **Fine-tune does no harm.** | It never lowers the fit, and keeps the events' kinds and order. | That it helps, that it's offered from 70%, and that the fit is the cores' average. |

@@ -40,7 +40,9 @@ test "a film goes from flat beds to the whole history" {
 }
 
 test "each step ends on the history up to that event" (events: List<Event>) {
+  var frame = Frame { events, step: 0, fraction: 1.0 }
   for step in 0..=events.size {
-    expect Frame { events, step, fraction: 1.0 }.so_far() == events[..step]
+    frame.step = step
+    expect frame.so_far() == events[..step]
   }
 }
