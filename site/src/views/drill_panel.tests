@@ -75,3 +75,12 @@ test "the rig stays over its hole until it's moved" {
   drag(tab, [(300, 220)])
   expect color(tab, 120, 100).b < 100
 }
+
+test "straight up is one hole, from whichever end of the slider it's aimed" {
+  tab = open()
+  tab.click("Tunnel, 60 m")
+  drill_at(tab, 200, bearing: 180)
+  tab.type("Aim", "-180")
+  expect readings(tab) == ["at 200 m", "straight up"]
+  expect tab.is_disabled("Drill here") and tab.has_text(css(".panel"), "You've drilled this one.")
+}
