@@ -32,10 +32,12 @@ pub type Expedition {
   }
   claim if @ending is some(dug) { dug.is_allowed(@mine.workings) }
 
-// There are no more holes than the allowance, the rig can drill them all, and no two are the same.
+// There are no more holes than the allowance, the rig can drill them all, and no two go the same
+// way.
 pub spec fn are_allowed(holes: [Hole], allowance: Size, workings: Workings) -> Bool {
   holes.size <= allowance and every i in 0..holes.size {
-    holes[i].is_possible(workings) and not holes[..i].has(holes[i])
+    holes[i].is_possible(workings)
+      and every earlier in 0..i { holes[earlier].route(workings) != holes[i].route(workings) }
   }
 }
 
@@ -81,8 +83,7 @@ pub fn Expedition.drill(edit self, hole: Hole) -> Bool {
   claim if old @ending is not none { identical(self, old self) }
 
   if not @can_drill(hole) { return false }
-  route = path.between(hole.collar(@mine.workings), hole.tip(@mine.workings))
-  @cores.push(core.cut("Core {letter(@holes.size)}", @mine.events, route))
+  @cores.push(core.cut("Core {letter(@holes.size)}", @mine.events, hole.route(@mine.workings)))
   @holes.push(hole)
   true
 }

@@ -1,6 +1,7 @@
 // A borehole: where the rig stands, which way it points, and how far it gets.
 import ../geology/event { Easting, shaft_x }
 import ../geology/point { Point, cliff_width, meter }
+import ./path
 import ./workings { Workings }
 
 // The rig that fits in the tunnel is small, but it can point any way.
@@ -68,4 +69,10 @@ pub fn Hole.tip(self, workings: Workings) -> Point {
   }
 
   tip
+}
+
+// The cells that it passes through. Two settings of the rig can give the same ones, as 180°
+// and -180° do.
+pub fn Hole.route(self, workings: Workings) -> List<Point> {
+  path.between(@collar(workings), @tip(workings))
 }
