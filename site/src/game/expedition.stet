@@ -67,10 +67,14 @@ pub fn Expedition.new(take mine: Mine, allowance: Size) -> Expedition {
 
 pub fn Expedition.holes_left(self) -> Size { @allowance - @holes.size }
 
+pub fn Expedition.has_drilled(self, hole: Hole) -> Bool {
+  @holes.any(earlier => earlier.route(@mine.workings) == hole.route(@mine.workings))
+}
+
 pub fn Expedition.can_drill(self, hole: Hole) -> Bool {
   @ending is none
     and @holes_left() > 0
-    and not @holes.has(hole)
+    and not @has_drilled(hole)
     and hole.is_possible(@mine.workings)
 }
 

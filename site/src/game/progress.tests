@@ -17,6 +17,11 @@ test "a hole that's repeated, impossible or one too many is left out, and the re
   expect resume(dropped(), 2, saved).holes == [from_surface(250), from_surface(90)]
 }
 
+test "a save with straight up drilled both ways keeps one, and gets the other hole back" {
+  saved = [-180, 180].map(bearing => Hole { rig: :tunnel, x: 150_00, bearing })
+  expect resume(dropped(), 2, saved).holes == [saved[0]]
+}
+
 test "a tunnel is kept only if the miners would have dug it" {
   ending = Ending { theory: truth, target: on_the_seam }
   expect resume(dropped(), 2, [from_surface(250)], ending: ending).ending == ending

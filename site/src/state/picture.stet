@@ -16,7 +16,7 @@ live theory_rock = plate.plate(notebook.events)
 live tool: Tool = match stage.current {
   _ if session.is_over => :nothing
   :drill if drilling.can_drill => :rig(drilling.plan)
-  :drill if session.expedition.holes.has(drilling.plan) => :busy_rig(drilling.plan)
+  :drill if session.expedition.has_drilled(drilling.plan) => :busy_rig(drilling.plan)
   :explain if notebook.guide is some(guide) => :knobs(guide)
   :tunnel => :target(tunneling.target)
   else => :nothing

@@ -21,7 +21,7 @@ pub view DrillPanel() {
       <Icon name={icons.drill}/>
       "Drill here"
     </button>
-    if session.expedition.holes.has(drilling.plan) and not drilling.drill.running {
+    if session.expedition.has_drilled(drilling.plan) and not drilling.drill.running {
       <p class="hint">"You've drilled this one. Move the rig, or aim it another way."</p>
     }
   }
