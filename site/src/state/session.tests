@@ -155,6 +155,41 @@ test "a tab that has missed the last hole can't drill another" {
   expect shows(tab, 320, 42, :limestone)
 }
 
+const other_theory =
+  `{"steps":[{"id":1,"event":{"dike":[5000,0]}},{"id":2,"event":{"erosion":15000}}]}`
+
+test "a tab that has missed a change to the theory doesn't write over it" {
+  tab = open()
+  _ = miss_save(tab, other_theory)
+  add(tab, "Tilt")
+  expect steps(tab) == ["1. Dike at 50 m, upright", "2. Erosion to 150 m"]
+  expect tab.has_text(css(".toast"), "another tab") and tab.is_disabled("Undo")
+  add(tab, "Tilt")
+  tab.reload()
+  tab.click("2. Explain")
+  expect steps(tab).size == 3
+}
+
+test "a tab that has missed a change to the theory doesn't spend the tunnel on it unseen" {
+  tab = open()
+  _ = miss_save(tab, other_theory)
+  tab.click("3. Tunnel")
+  tab.click("Dig the final tunnel")
+  tab.click("Dig")
+  expect tab.is_visible("1. Drill") and tab.has_text(css(".toast"), "another tab")
+  dig(tab)
+  expect tab.texts(css(".story li"))[1..] == ["Dike at 50 m, upright", "Erosion to 150 m"]
+}
+
+test "a tunnel isn't dug if another tab changes the theory while the question is open" {
+  (first, second) = (open(), open())
+  first.click("3. Tunnel")
+  first.click("Dig the final tunnel")
+  add(second, each("Dike", "Fault"))
+  first.click("Dig")
+  expect first.is_visible("1. Drill") and first.has_text(css(".toast"), "another tab")
+}
+
 test "a damaged save starts the cliff afresh" {
   tab = open_blank_tab()
   step = `{"id":1,"event":{"tilt":30}}`
