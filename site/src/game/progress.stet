@@ -16,7 +16,8 @@ pub fn Progress.ending(self) -> Ending? {
   Ending { theory: events_of(@steps), target: try @target }
 }
 
-pub type Move = drill(Hole) | revise(Steps) | dig(Point)
+// A move that rests on the theory names the one that the player was looking at.
+pub type Move = drill(Hole) | revise(seen: Steps, changed: Steps) | dig(Ending)
 
 // Makes a move if the rules allow it. They're asked of this progress, and not of what the page is
 // showing, since a tab may have missed what another one saved.
@@ -27,15 +28,19 @@ pub fn Progress.play(edit self, mine: Mine, allowance: Size, move: Move) -> Bool
   claim if before.ending is not none or not result { identical(self, old self) }
   claim result == match move {
     :drill(hole) => before.can_drill(hole)
-    :revise(_) => before.ending is none
-    :dig(target) => before.can_dig(events_of(old @steps), target)
+    :revise(seen, _) => before.ending is none and seen == old @steps
+    :dig(plan) => before.can_dig(plan.theory, plan.target) and plan.theory == events_of(old @steps)
   }
+
+  // No theory is lost unseen, and the tunnel is judged on the very one that it was planned on.
+  claim @steps == old @steps or (move is :revise(seen, _) and seen == old @steps)
+  claim if result and move is :dig(plan) { @ending() == plan }
 
   // One that's made does just what it says, and leaves a game that `resume` brings back whole.
   claim if result {
     @holes == (if move is :drill(hole) { before.holes + [hole] } else { before.holes })
-      and @steps == (if move is :revise(steps) { steps } else { old @steps })
-      and @target == (if move is :dig(target) { some(target) } else { none })
+      and @steps == (if move is :revise(_, changed) { changed } else { old @steps })
+      and @target == (if move is :dig(plan) { some(plan.target) } else { none })
   }
 
   claim if result { are_allowed(@holes, allowance, mine.workings) }
@@ -44,12 +49,12 @@ pub fn Progress.play(edit self, mine: Mine, allowance: Size, move: Move) -> Bool
   var played = resume(mine, allowance, @holes, ending: @ending())
   is_allowed = match move {
     :drill(hole) => played.drill(hole)
-    :revise(_) => played.ending is none
-    :dig(target) => played.dig(events_of(@steps), target)
+    :revise(_, _) => played.ending is none
+    :dig(plan) => played.dig(events_of(@steps), plan.target)
   }
 
   if not is_allowed { return false }
-  if move is :revise(steps) { @steps = steps }
+  if move is :revise(_, changed) { @steps = changed }
 
   // What `resume` left out goes for good, or a new theory might bring a refused tunnel to life.
   @holes = played.holes

@@ -32,8 +32,8 @@ test "a tunnel is kept only if the miners would have dug it" {
 
 test "a tunnel that was left out doesn't come back when the theory comes to suit it" {
   var saved = Progress { target: on_the_seam }
-  expect saved.play(dropped(), 2, :revise([Step { id: 1, event: truth[0] }]))
+  expect saved.play(dropped(), 2, :revise([], [Step { id: 1, event: truth[0] }]))
   expect saved.ending() is none
-  expect saved.play(dropped(), 2, :dig(on_the_seam))
+  expect saved.play(dropped(), 2, :dig(Ending { theory: truth, target: on_the_seam }))
   expect saved.ending() == Ending { theory: truth, target: on_the_seam }
 }

@@ -2,12 +2,12 @@
 // rest is worked out from what's saved, so a reload or a second tab sees the same game.
 import router
 import storage
+import ../game/expedition { Ending }
 import ../game/generator
 import ../game/hole { Hole }
 import ../game/progress { Move, Progress, resume }
 import ../game/puzzle { Career, Puzzle }
 import ../game/theory { Step }
-import ../geology/point { Point }
 
 live saved_career = storage.slot("career", Career {})
 live linked = Puzzle.parse(router.query("chapter"), router.query("cliff"))
@@ -54,11 +54,11 @@ fn play(move: Move) -> Bool {
 
 pub fn record_hole(hole: Hole) -> Bool { play(:drill(hole)) }
 
-pub fn record_steps(changed: List<Step>) { _ = play(:revise(changed)) }
+pub fn record_steps(changed: List<Step>) { _ = play(:revise(@steps, changed)) }
 
 // Returns false if the miners won't dig it.
-pub fn record_tunnel(target: Point) -> Bool {
-  if not play(:dig(target)) { return false }
+pub fn record_tunnel(plan: Ending) -> Bool {
+  if not play(:dig(plan)) { return false }
   (played, stars) = (@chapter, @verdict?.stars() else 0)
   @saved_career.change(it => it.award(played, stars))
   true

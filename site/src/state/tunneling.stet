@@ -1,5 +1,6 @@
 // Aiming the final tunnel, digging it, and the cliff's unveiling.
 import widgets/dialog
+import ../game/expedition { Ending }
 import ../geology/point { Point, cliff_width }
 import ./drilling
 import ./motion
@@ -43,7 +44,7 @@ pub action dig() {
   skip if running
 
   notebook.keep_draft()
-  chosen = @target else return
+  plan = Ending { theory: notebook.events, target: @target else return }
   if not await dialog.confirm(
     "Dig the final tunnel?",
     detail: warning(),
@@ -53,7 +54,7 @@ pub action dig() {
     return
   }
 
-  if not session.record_tunnel(chosen) { return }
+  if not session.record_tunnel(plan) { return }
   @unveiled = 0.0
   await motion.animate(1800ms, fraction => @dug = fraction)
   await motion.animate(2200ms, fraction => @unveiled = fraction)
