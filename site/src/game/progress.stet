@@ -49,8 +49,8 @@ pub fn Progress.play(edit self, mine: Mine, allowance: Size, move: Move) -> Bool
   var played = resume(mine, allowance, @holes, ending: @ending())
   is_allowed = match move {
     :drill(hole) => played.drill(hole)
-    :revise(_, _) => played.ending is none
-    :dig(plan) => played.dig(events_of(@steps), plan.target)
+    :revise(seen, _) => played.ending is none and seen == @steps
+    :dig(plan) => plan.theory == events_of(@steps) and played.dig(plan.theory, plan.target)
   }
 
   if not is_allowed { return false }

@@ -1,6 +1,7 @@
 // Editing the theory.
 import extra/sortable
 import extra/undo
+import widgets/toasts
 import ../game/grips { Knob }
 import ../game/theory { Step, events_of, most_steps }
 import ../geology/dial { Dial, Kind, turned }
@@ -132,5 +133,9 @@ pub fn step_forward() {
 
 fn save(changed: List<Step>) {
   @last_saved = changed
-  session.record_steps(changed)
+  if session.record_steps(changed) { return }
+  forget_edits()
+  if not session.is_over {
+    toasts.show("The theory had changed in another tab. Here it is, without your last change.", kind: :warning)
+  }
 }

@@ -54,7 +54,7 @@ fn play(move: Move) -> Bool {
 
 pub fn record_hole(hole: Hole) -> Bool { play(:drill(hole)) }
 
-pub fn record_steps(changed: List<Step>) { _ = play(:revise(@steps, changed)) }
+pub fn record_steps(changed: List<Step>) -> Bool { play(:revise(@steps, changed)) }
 
 // Returns false if the miners won't dig it.
 pub fn record_tunnel(plan: Ending) -> Bool {

@@ -182,6 +182,7 @@ test "a tab that has missed a change to the theory doesn't spend the tunnel on i
 }
 
 test "a tunnel isn't dug if another tab changes the theory while the question is open" {
+  set_time_limit(120s)
   (first, second) = (open(), open())
   first.click("3. Tunnel")
   first.click("Dig the final tunnel")

@@ -1,5 +1,6 @@
 // Aiming the final tunnel, digging it, and the cliff's unveiling.
 import widgets/dialog
+import widgets/toasts
 import ../game/expedition { Ending }
 import ../geology/point { Point, cliff_width }
 import ./drilling
@@ -54,7 +55,14 @@ pub action dig() {
     return
   }
 
-  if not session.record_tunnel(plan) { return }
+  if not session.record_tunnel(plan) {
+    if not session.is_over {
+      toasts.show("The theory had changed in another tab, so nothing was dug.", kind: :warning)
+    }
+
+    return
+  }
+
   @unveiled = 0.0
   await motion.animate(1800ms, fraction => @dug = fraction)
   await motion.animate(2200ms, fraction => @unveiled = fraction)
