@@ -135,3 +135,16 @@ test "the chamber is drawn where it was aimed, and glows only for gold" {
     expect shows(tab, 255, 86, :sandstone)
   }
 }
+
+test "the tunnel waits for Fine-tune, and is dug on its answer" {
+  set_time_limit(120s)
+  tab = open()
+  drill_at(tab, 300)
+  add_fault(tab, 24, -40)
+  tab.click("Fine-tune")
+  tab.click("3. Tunnel")
+  expect tab.is_disabled("Dig the final tunnel") and tab.has_text(css(".panel"), "Fine-tune")
+  wait(1s)
+  dig(tab)
+  expect tab.is_visible("Gold, just where you said!")
+}
