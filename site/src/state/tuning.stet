@@ -6,12 +6,19 @@ import ../game/tuner
 import ../geology/event { Event }
 import ./drilling
 import ./notebook
+import ./session
 
 pub live fit = core.fit(drilling.cores, notebook.events)
 
 pub live can_tune = tuner.fit_needed <= @fit < core.perfect
   and not notebook.steps.is_empty()
   and not drilling.drill.running
+
+task start_afresh {
+  restart on session.current, session.is_over
+
+  fine_tune.stop()
+}
 
 pub action fine_tune() {
   skip if running
@@ -28,6 +35,9 @@ pub action fine_tune() {
   }
 
   notebook.set_events(tuned)
+
+  // The save refuses it if another tab has changed the game.
+  if notebook.events != tuned { return }
   toasts.show("Fine-tuning took the fit from {percent(rough_fit)}% to {percent(@fit)}%.")
 }
 
