@@ -31,3 +31,18 @@ test "a perfect theory is left alone, and so is an empty one" {
   expect tune(drilled(found, 2), found.events) == found.events
   expect tune(drilled(found, 2), []) == []
 }
+
+test "a core that only just matches isn't given up for a better average" {
+  holes = [(201_00, 20), (281_00, 10), (342_00, -40)].map(((x, bearing)) => Hole {
+    rig: :surface,
+    x,
+    bearing,
+  })
+
+  cores = progress.resume(generator.generate(:slope, 0), 3, holes).cores
+  rough: List<Event> = [:tilt(-4_0), :fault(186_00, 37_0, 40_00)]
+  expect cores.all(core => core.is_matched_by(rough))
+  tuned = tune(cores, rough)
+  expect cores.all(core => core.is_matched_by(tuned))
+  expect fit(cores, tuned) > fit(cores, rough)
+}
