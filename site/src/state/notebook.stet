@@ -136,6 +136,9 @@ fn save(changed: List<Step>) {
   if session.record_steps(changed) { return }
   forget_edits()
   if not session.is_over {
-    toasts.show("The theory had changed in another tab. Here it is, without your last change.", kind: :warning)
+    toasts.show(
+      "The theory had changed in another tab. Here it is, without your last change.",
+      kind: :warning,
+    )
   }
 }

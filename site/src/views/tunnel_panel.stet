@@ -14,11 +14,17 @@ pub view TunnelPanel() {
       "The miners will dig to any spot within {words.meters(reach)} where your theory puts the lost seam. Press the cliff to choose it."
     </p>
     <TargetSlider target={target}/>
-    <button class="primary" disabled={drilling.drill.running or tuning.fine_tune.running} on.click={tunneling.dig()}>
+    <button
+      class="primary"
+      disabled={drilling.drill.running or tuning.fine_tune.running}
+      on.click={tunneling.dig()}
+    >
       <Icon name={icons.pickaxe}/>
       "Dig the final tunnel"
     </button>
-    if tuning.fine_tune.running { <p class="hint">"The miners are waiting for Fine-tune to finish."</p> }
+    if tuning.fine_tune.running {
+      <p class="hint">"The miners are waiting for Fine-tune to finish."</p>
+    }
   } else {
     <p class="hint">
       "Your theory puts no lost seam within {words.meters(reach)} of the wall, so the miners have nowhere to dig. The real seam is always that near."
