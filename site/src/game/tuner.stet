@@ -15,6 +15,11 @@ export fn tune(cores: List<Core>, theory: List<Event>) -> List<Event> {
   claim fit(cores, result) >= fit(cores, theory)
   claim is_same_story(result, theory)
 
+  // It never costs the star for matching every core.
+  claim if cores.all(core => core.is_matched_by(theory)) {
+    cores.all(core => core.is_matched_by(result))
+  }
+
   var best = theory
   for _ in 0..most_rounds {
     // Two dials often have to move together, as when a fault swings about a point in a core. That
