@@ -39,19 +39,29 @@ spec fn is_same_story(a: [Event], b: [Event]) -> Bool {
 // Tries each move in turn, and keeps those that help. It's none if none did.
 fn improved(cores: [Core], theory: List<Event>, moves: [List<Nudge>]) -> List<Event>? {
   claim if result is some(better) {
-    fit(cores, better) > fit(cores, theory) and is_same_story(better, theory)
+    fit(cores, better) > fit(cores, theory)
+      and is_same_story(better, theory)
+      and if explains(cores, theory) { explains(cores, better) }
   }
 
-  starting_fit = fit(cores, theory)
+  (starting_fit, was_explained) = (fit(cores, theory), explains(cores, theory))
   var best = theory, best_fit = starting_fit
   for move in moves {
     if best_fit == core.perfect { break }
     candidate = nudged(best, move)
     candidate_fit = fit(cores, candidate)
-    if candidate_fit > best_fit { (best, best_fit) = (candidate, candidate_fit) }
+    if candidate_fit <= best_fit { continue }
+
+    // A better average isn't worth a core, once they all match.
+    if was_explained and not explains(cores, candidate) { continue }
+    (best, best_fit) = (candidate, candidate_fit)
   }
 
   if best_fit > starting_fit { best } else { none }
+}
+
+fn explains(cores: [Core], theory: [Event]) -> Bool {
+  cores.all(core => core.is_matched_by(theory))
 }
 
 fn nudged(theory: List<Event>, move: [Nudge]) -> List<Event> {
