@@ -66,6 +66,13 @@ test "a theory that's a little out strikes the seam, but doesn't match the core"
   expect not verdict.explains_cores()
 }
 
+test "a tunnel that only clips the tail of the old seam hasn't found the lost one" {
+  // The lost seam is 36 m up and to the west. This goes down to the east, on no theory at all.
+  var expedition = Expedition(generator.generate(:thrust, 163), 4)
+  expect expedition.dig([], Point { x: 211_50, y: 99_50 })
+  expect expedition.verdict()?.has_struck == false
+}
+
 test "the real history earns three stars in every chapter" {
   found = generator.generate(each(Chapter.all), 3)
   var expedition = Expedition(found, 1)
