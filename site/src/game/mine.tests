@@ -1,4 +1,6 @@
 import ../geology/point { meter }
+import ./chapter { Chapter }
+import ./generator
 
 const ground = Hills { summit: 0, knoll: 0 }
 
@@ -57,6 +59,61 @@ test "the seam that the miners already have isn't a strike" {
   mine = dropped()
   expect not mine.workings.strikes(mine.events, at(150, 100))
   expect not mine.workings.strikes(mine.events, at(230, 100))
+}
+
+// The gold within 30 m of a spot that a miner could follow from there, without cutting other stone.
+fn joined_to(start: Point, mine: Mine) -> Set<Point> {
+  var found = Set.of([start])
+  var unvisited: List<Point> = [start]
+  while unvisited.pop() is some(from) {
+    for next in [
+      from.moved(cell, 0),
+      from.moved(-cell, 0),
+      from.moved(0, cell),
+      from.moved(0, -cell),
+    ] {
+      if found.has(next) or next.distance(start) > 30 * meter { continue }
+      if rock_at(mine.events, next) != Rock.seam { continue }
+      found.add(next)
+      unvisited.push(next)
+    }
+  }
+
+  found
+}
+
+fn expect_only_the_lost_seam_strikes(mine: Mine) {
+  face = mine.workings.face()
+  for spot in joined_to(face, mine) {
+    if spot.x >= face.x { expect not mine.workings.strikes(mine.events, spot) }
+  }
+
+  for spot in joined_to(mine.lost_seam[0], mine) {
+    if mine.workings.can_reach(spot) { expect mine.workings.strikes(mine.events, spot) }
+  }
+}
+
+test "no gold that's joined to the old tunnel is a strike, and all that's joined to the lost seam is" (
+  chapter: Chapter,
+  seed: u16,
+) {
+  set_time_limit(120s)
+  expect_only_the_lost_seam_strikes(generator.generate(chapter, seed))
+}
+
+test "that holds of the longest tails, and where only a dike hides the lost seam" {
+  (chapter, seed) = each(
+    (Chapter.thrust, 756),
+    (Chapter.thrust, 3787),
+    (Chapter.gap, 2602),
+    (Chapter.gap, 4584),
+    (Chapter.dike, 1343),
+    (Chapter.deep, 527),
+    (Chapter.dike, 2972),
+    (Chapter.dike, 4188),
+    (Chapter.deep, 5960),
+  )
+  expect_only_the_lost_seam_strikes(generator.generate(chapter, seed))
 }
 
 test "seam is lost once it's more than 8 m from the old tunnel, or from its end" {
