@@ -122,14 +122,14 @@ pub fn Expedition.verdict(self) -> Verdict? {
 
   // The tunnel is judged by the real rock, and the theory is the one that it was dug on.
   claim if result is some(judged) and @ending is some(dug) {
-    judged.has_struck == @mine.workings.strikes(@mine.events, dug.target)
+    judged.has_struck == @mine.strikes(dug.target)
       and judged.explains_cores() == @cores.all(core => core.is_matched_by(dug.theory))
       and judged.likeness == @mine.likeness(dug.theory)
   }
 
   ending = try @ending
   Verdict {
-    has_struck: @mine.workings.strikes(@mine.events, ending.target),
+    has_struck: @mine.strikes(ending.target),
     cores_matched: @cores.count(core => core.is_matched_by(ending.theory)),
     core_count: @cores.size,
     likeness: @mine.likeness(ending.theory),
@@ -176,13 +176,17 @@ pub proof fn the_truth_wins(expedition: Expedition) {
   claim every core in expedition.cores { core.agreement(mine.events) == 100_00 }
   claim not mine.lost_seam.is_empty()
   claim every target in mine.lost_seam {
-    expedition.can_dig(mine.events, target) and mine.workings.strikes(mine.events, target)
+    expedition.can_dig(mine.events, target) and mine.strikes(target)
   }
 }
 
-// A player who has worked out the real history, and digs to its lost seam, gets all three stars.
+// A player who has worked out the real history gets all three stars, at any target that it offers.
 pub proof fn the_truth_earns_every_star(expedition: Expedition) {
   claim if expedition.verdict() returns some(judged) {
-    if expedition.ending?.theory == expedition.mine.events { judged.stars() == 3 }
+    if expedition.ending is some(dug)
+        and dug.theory == expedition.mine.events
+        and expedition.mine.workings.targets(dug.theory).has(dug.target) {
+      judged.stars() == 3
+    }
   }
 }

@@ -1,12 +1,12 @@
 // A mine is a real history, and the workings that the miners have dug in it.
 import ../geology/event { Event, shaft_x }
 import ../geology/hills { Hills }
-import ../geology/history { grain_at, rock_at }
+import ../geology/history { grain_at, is_faulted_between, rock_at }
 import ../geology/point { Point, cliff_width, meter }
 import ../geology/rock { Rock, seam_level }
 import ./core { perfect }
 import ./path { cell }
-import ./workings { Workings, is_within }
+import ./workings { Workings, chamber, is_in_chamber, is_within }
 
 // Only `survey` can make one, so no generator can hand the player a seam that's out of reach.
 pub type Mine {
@@ -20,6 +20,7 @@ pub type Mine {
   claim rock_at(@events, @workings.face().moved(50, 0)) is some(wall) and wall != Rock.seam
   // The seam goes on somewhere else, within the final tunnel's reach.
   claim not @lost_seam.is_empty()
+  claim @lost_seam == @workings.targets(@events)
   claim every at in @lost_seam {
     @workings.can_reach(at) and @workings.is_lost_seam(@events, at)
   }
@@ -42,6 +43,33 @@ pub proof fn lost_seam_is_new_seam(mine: Mine, theory: [Event], at: Point) {
   claim if workings.tunnel.all(worked => not is_within(8_00, worked, at)) {
     is_lost == (rock_at(theory, at) == Rock.seam)
   }
+}
+
+// Whether this spot has the gold that the miners are after. Their own seam can taper on well past
+// the wall, so gold counts only if a fault has carried it off, or if it runs on unbroken to the
+// middle of the lost seam, as it can behind a dike.
+pub fn Mine.is_prize(self, at: Point) -> Bool {
+  claim if result { @workings.is_lost_seam(@events, at) }
+  claim if @lost_seam.has(at) { result }
+
+  @workings.is_lost_seam(@events, at)
+    and (is_faulted_between(@events, @workings.face(), at)
+      or @lost_seam.any(middle => middle == at or @is_all_gold(path.between(at, middle))))
+}
+
+fn Mine.is_all_gold(self, route: [Point]) -> Bool {
+  route.all(at => rock_at(@events, at) == Rock.seam)
+}
+
+// Whether a tunnel to this target would meet that seam, on its way or in its chamber.
+pub fn Mine.strikes(self, target: Point) -> Bool {
+  spec is_on_the_way = any at in path.between(@workings.face(), target) { @is_prize(at) }
+  spec is_at_the_end = any at: Point { is_in_chamber(target, at) and @is_prize(at) }
+  claim result == (is_on_the_way or is_at_the_end)
+  claim if @is_prize(target) { result }
+
+  @is_prize(target)
+    or (path.between(@workings.face(), target) + chamber(target)).any(at => @is_prize(at))
 }
 
 // How much of the whole cliff a theory gets right, on the same scale as a core's agreement.

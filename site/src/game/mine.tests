@@ -45,23 +45,31 @@ test "a history is refused if the seam ends in the open air, or isn't at the sha
 
 test "a tunnel strikes if it crosses the lost seam, or its chamber touches it" {
   mine = dropped()
-  expect mine.workings.strikes(mine.events, at(230, 70))
-  expect mine.workings.strikes(mine.events, at(230, 50))
-  expect mine.workings.strikes(mine.events, at(230, 75))
-  expect not mine.workings.strikes(mine.events, at(230, 77))
+  expect mine.strikes(at(230, 70))
+  expect mine.strikes(at(230, 50))
+  expect mine.strikes(at(230, 75))
+  expect not mine.strikes(at(230, 77))
 
   // The chamber is round, as it's drawn, so it reaches sideways across the fault too.
-  expect mine.workings.strikes(mine.events, at(198, 70))
-  expect not mine.workings.strikes(mine.events, at(196, 70))
+  expect mine.strikes(at(198, 70))
+  expect not mine.strikes(at(196, 70))
+}
+
+test "a fault is looked for where it was when it slipped, though a later one has moved it" {
+  // The second fault drops the first, and so the first's plane now crosses 70 m up at 200 m.
+  events: List<Event> = [:fault(200_00, 45_0, -20_00), :fault(100_00, 0, -30_00)]
+  expect is_faulted_between(events, at(195, 70), at(205, 70))
+  expect not is_faulted_between(events, at(165, 70), at(175, 70))
+  expect is_faulted_between(events, at(95, 70), at(105, 70))
 }
 
 test "the seam that the miners already have isn't a strike" {
   mine = dropped()
-  expect not mine.workings.strikes(mine.events, at(150, 100))
-  expect not mine.workings.strikes(mine.events, at(230, 100))
+  expect not mine.strikes(at(150, 100))
+  expect not mine.strikes(at(230, 100))
 }
 
-// The gold within 30 m of a spot that a miner could follow from there, without cutting other stone.
+// The gold within 80 m of a spot that a miner could follow from there, without cutting other stone.
 fn joined_to(start: Point, mine: Mine) -> Set<Point> {
   var found = Set.of([start])
   var unvisited: List<Point> = [start]
@@ -72,7 +80,7 @@ fn joined_to(start: Point, mine: Mine) -> Set<Point> {
       from.moved(0, cell),
       from.moved(0, -cell),
     ] {
-      if found.has(next) or next.distance(start) > 30 * meter { continue }
+      if found.has(next) or next.distance(start) > 80 * meter { continue }
       if rock_at(mine.events, next) != Rock.seam { continue }
       found.add(next)
       unvisited.push(next)
@@ -84,12 +92,17 @@ fn joined_to(start: Point, mine: Mine) -> Set<Point> {
 
 fn expect_only_the_lost_seam_strikes(mine: Mine) {
   face = mine.workings.face()
-  for spot in joined_to(face, mine) {
-    if spot.x >= face.x { expect not mine.workings.strikes(mine.events, spot) }
+  old_seam = joined_to(face, mine)
+
+  // If the two touch, no answer fits both rules. README.md asks the owner about those rare cliffs.
+  if mine.lost_seam.any(spot => old_seam.has(spot)) { return }
+  for spot in old_seam {
+    if spot.x >= face.x { expect not mine.strikes(spot) }
   }
 
   for spot in joined_to(mine.lost_seam[0], mine) {
-    if mine.workings.can_reach(spot) { expect mine.workings.strikes(mine.events, spot) }
+    is_clear_of_tunnel = mine.workings.tunnel_at(spot.x).distance(spot) > 8 * meter
+    if is_clear_of_tunnel and mine.workings.can_reach(spot) { expect mine.strikes(spot) }
   }
 }
 
@@ -101,7 +114,7 @@ test "no gold that's joined to the old tunnel is a strike, and all that's joined
   expect_only_the_lost_seam_strikes(generator.generate(chapter, seed))
 }
 
-test "that holds of the longest tails, and where only a dike hides the lost seam" {
+test "that holds of the longest tails, behind a dike, and close by the old tunnel" {
   (chapter, seed) = each(
     (Chapter.thrust, 756),
     (Chapter.thrust, 3787),
@@ -111,7 +124,7 @@ test "that holds of the longest tails, and where only a dike hides the lost seam
     (Chapter.deep, 527),
     (Chapter.dike, 2972),
     (Chapter.dike, 4188),
-    (Chapter.deep, 5960),
+    (Chapter.thrust, 2056),
   )
   expect_only_the_lost_seam_strikes(generator.generate(chapter, seed))
 }

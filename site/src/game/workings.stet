@@ -73,19 +73,8 @@ fn is_mid_seam(events: [Event], at: Point) -> Bool {
   -meter / 2 <= grain.origin.y - seam_level < meter / 2
 }
 
-// Whether a tunnel to this target would meet the lost seam, on its way or in its chamber.
-pub fn Workings.strikes(self, events: [Event], target: Point) -> Bool {
-  spec is_on_the_way = any at in path.between(@face(), target) { @is_lost_seam(events, at) }
-  spec is_at_the_end = any at: Point { is_in_chamber(target, at) and @is_lost_seam(events, at) }
-  claim result == (is_on_the_way or is_at_the_end)
-  claim if @is_lost_seam(events, target) { result }
-
-  @is_lost_seam(events, target)
-    or (path.between(@face(), target) + chamber(target)).any(at => @is_lost_seam(events, at))
-}
-
 // A chamber is tried every half meter, out to 3 m from its center.
-spec fn is_in_chamber(center: Point, at: Point) -> Bool {
+pub spec fn is_in_chamber(center: Point, at: Point) -> Bool {
   claim if result {
     (at.x - center.x).abs() <= 3_00 and (at.y - center.y).abs() <= 3_00
   }
@@ -97,7 +86,7 @@ spec fn is_on_grid(center: Point, at: Point) -> Bool {
   (at.x - center.x) % 50 == 0 and (at.y - center.y) % 50 == 0
 }
 
-fn chamber(center: Point) -> List<Point> {
+pub fn chamber(center: Point) -> List<Point> {
   claim every at in result { is_in_chamber(center, at) }
   claim every at: Point {
     if is_in_chamber(center, at) { result.has(at) }

@@ -15,6 +15,21 @@ pub fn grain_at(events: [Event], at: Point) -> Grain? {
 
 pub fn rock_at(events: [Event], at: Point) -> Rock? { grain_at(events, at)?.rock }
 
+// Whether a fault has ever slipped between the rock that's now at these two points.
+pub fn is_faulted_between(events: [Event], here: Point, there: Point) -> Bool {
+  var a = here, b = there
+  for event in events.reversed() {
+    if event is :fault(x, lean, _)
+        and (a.x > plane_x(x, lean, a.y)) != (b.x > plane_x(x, lean, b.y)) {
+      return true
+    }
+
+    (a, b) = (event.source(a), event.source(b))
+  }
+
+  false
+}
+
 // The prover can't look inside recursive code, so this says what `grain_at` means.
 spec fn outcome(events: [Event], at: Point) -> Grain? {
   if events.is_empty() { return Grain { rock: old_bed_at(at.y), origin: at } }
