@@ -50,3 +50,12 @@ test "the caption names the rock under the pointer, and gives away nothing that'
   point(tab, 218, 100)
   expect tab.texts(css(".caption")) == ["This is bluestone, but your theory has gold seam."]
 }
+
+test "the caption names the rock at the edge of a core, and not the rock along its middle" {
+  tab = open()
+
+  // The old tunnel's core is 8 m wide, and the seam in it is 6 m thick.
+  scale = tab.bounding_box(css("canvas")).width / 400.0
+  tab.point_at(css("canvas"), 100.0 * scale, (240.0 - 103.6) * scale)
+  expect tab.texts(css(".caption")) == ["This is shale, as your theory says."]
+}
