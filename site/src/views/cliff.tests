@@ -8,6 +8,7 @@ import ../geology/history { rock_at }
 import ../geology/point { Point, meter }
 import ../geology/rock { Rock }
 import ../helpers { add, color, dig, drill_at, open, shows, steps, suggests_seam }
+import ./words
 
 with test_tabs
 
@@ -60,6 +61,34 @@ test "a core has the real rock all the way down, on the canvas and in the tray" 
   cells = List.filled_by(361, i => rock_at(found.events, Point { x: 230_00, y: top - 50 * i }))
   expect strip(tab, ".core:last-child .strips svg:first-of-type")
     == cells.map(cell => cell.map(fill_of))
+}
+
+test "the caption is true of the very spot under the pointer, in and around a slanted core" {
+  set_time_limit(120s)
+  found = generator.generate(:deep, deep_seed)
+  tab = open_deep()
+  drill_at(tab, 190, bearing: 45)
+  top = found.workings.hills.height_at(190 * meter) / meter
+
+  // The core is 8 m wide, and ends 127 m down. Each spot is so far down it, and so far to its side.
+  for down in 9..=131 by 2 {
+    aside = [-2, 2, 0, -4, 2, -2, 4][down % 7]
+    (x, y) = (190 + down + aside, top - down + aside)
+    helpers.point(tab, x, y)
+    said = tab.texts(css(".caption"))[0]
+    is_in_core = aside.abs() <= 2 and down <= 127
+    expect said.starts_with("This is") == is_in_core
+
+    // The pointer may be off by a fraction of a pixel.
+    near = [(-25, -25), (-25, 25), (25, -25), (25, 25), (0, 0)].map(
+      ((east, up)) => rock_at(if is_in_core { found.events[..] } else { found.events[..0] }, Point {
+        x: x * meter + east,
+        y: y * meter + up,
+      })
+    )
+    lead = if is_in_core { "This is" } else { "Your theory has" }
+    expect near.any(rock => said.starts_with("{lead} {words.rock_name(rock)}"))
+  }
 }
 
 // The color of each half-meter cell in one of the tray's strips, which has a block for each bed.
