@@ -11,7 +11,7 @@ import ./landscape { sketch }
 import ./pen { Pen, accent, alarm, ink, paper }
 import ./ribbon
 
-const core_width = 8 * meter
+pub const core_width = 8 * meter
 const mismatch_width = core_width + 360
 const timber = "#b98a52"
 

@@ -1,7 +1,7 @@
 // What a geologist would note down about a core.
 import ../geology/point { Point }
 import ../geology/rock { Rock }
-import ./core { Core, Sample }
+import ./core { Core }
 import ./runs
 
 // A path that grazes a contact flickers between the two beds for a few cells. Anything thinner than
@@ -28,11 +28,11 @@ pub fn missing(core: Core) -> List<Rock> {
     .filter(rock => core.samples.all(sample => sample.rock != rock))
 }
 
-// The sample that's nearest to a point, if any is within this distance.
-pub fn sample_near(cores: [Core], at: Point, distance: Int) -> Sample? {
-  cores
-    .flat_map(
-      core => core.samples.filter(sample => sample.at.squared_distance(at) <= distance * distance)
-    )
-    .min_by(sample => sample.at.squared_distance(at))
+// Whether a point is within this distance of a core's line, and not beyond either of its ends.
+pub fn is_alongside(core: Core, at: Point, distance: Int) -> Bool {
+  line = core.path()
+  nearest = line.min_by(place => place.squared_distance(at)) else return false
+  nearest != line.first()
+    and nearest != line.last()
+    and nearest.squared_distance(at) <= distance * distance
 }

@@ -1,10 +1,10 @@
 // A line in the sky that names the rock under the pointer.
-import ../game/core { Sample }
+import ../art/diggings { core_width }
 import ../game/film { Frame }
 import ../game/log
 import ../geology/dial { kind_of }
 import ../geology/history { rock_at }
-import ../geology/point { Point, meter }
+import ../geology/point { Point }
 import ../state/drilling
 import ../state/notebook
 import ../state/replay
@@ -31,18 +31,16 @@ fn narration(frame: Frame) -> Text {
 }
 
 fn report(at: Point) -> Text {
-  sample = known_rock(at)
-    else return "Your theory has {words.rock_name(rock_at(notebook.events, at))} here."
-
-  guess = rock_at(notebook.events, sample.at)
-  if guess == sample.rock {
-    return "This is {words.rock_name(guess)}, as your theory says."
+  guess = rock_at(notebook.events, at)
+  if not is_in_sight(at) { return "Your theory has {words.rock_name(guess)} here." }
+  real = rock_at(session.mine.events, at)
+  if guess == real {
+    return "This is {words.rock_name(real)}, as your theory says."
   }
 
-  "This is {words.rock_name(sample.rock)}, but your theory has {words.rock_name(guess)}."
+  "This is {words.rock_name(real)}, but your theory has {words.rock_name(guess)}."
 }
 
-fn known_rock(at: Point) -> Sample? {
-  if tunneling.is_revealed { return Sample { at, rock: rock_at(session.mine.events, at) } }
-  log.sample_near(drilling.cores, at, 4 * meter)
+fn is_in_sight(at: Point) -> Bool {
+  tunneling.is_revealed or drilling.cores.any(core => log.is_alongside(core, at, core_width / 2))
 }
