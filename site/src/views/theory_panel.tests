@@ -142,3 +142,25 @@ test "fine-tuning doesn't overwrite a change that's made while it works" {
   wait(1s)
   expect steps(tab).is_empty() and tab.count(css(".toast")) == 0
 }
+
+fn start_sliding(tab: BrowserTab) {
+  add(tab, "Fault")
+  tab.finger_down("Slip", 80.0, 8.0)
+  tab.finger_move("Slip", 30.0, 8.0)
+  expect not steps(tab)[0].ends_with("east down 15 m")
+}
+
+fn expect_what_shows_is_saved(tab: BrowserTab) {
+  tab.click("2. Explain")
+  shown = steps(tab)
+  tab.reload()
+  tab.click("2. Explain")
+  expect steps(tab) == shown
+}
+
+test "a slider's setting is saved even if the touch on it is interrupted" {
+  tab = open()
+  start_sliding(tab)
+  tab.cancel_touch()
+  expect_what_shows_is_saved(tab)
+}
