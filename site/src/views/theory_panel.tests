@@ -164,3 +164,25 @@ test "a slider's setting is saved even if the touch on it is interrupted" {
   tab.cancel_touch()
   expect_what_shows_is_saved(tab)
 }
+
+test "whatever key is pressed in the middle of a drag, the theory that shows is the one that's saved" {
+  set_time_limit(240s)
+  tab = open()
+  add(tab, "Fault")
+  if each(true, false) {
+    tab.point_at("Slip", 80.0, 8.0)
+    tab.pointer_down()
+    tab.point_at("Slip", 30.0, 8.0)
+  } else {
+    point(tab, 251, 85)
+    tab.pointer_down()
+    point(tab, 251, 50)
+  }
+
+  expect not steps(tab)[0].ends_with("east down 15 m")
+  key = each("3", "?", "tab", "ctrl+z")
+  tab.press(key)
+  tab.pointer_up()
+  if key == "?" { tab.press("escape") }
+  expect_what_shows_is_saved(tab)
+}
