@@ -1,4 +1,5 @@
 // Which part of the job the panel shows. The player can go back and forth as they like.
+import ./notebook
 import ./session
 
 pub table Stage | title: Str {
@@ -15,4 +16,8 @@ task start_afresh {
   @current = :drill
 }
 
-pub fn go_to(next: Stage) { @current = next }
+pub fn go_to(next: Stage) {
+  // A slider that's removed while it's held never says that it has been let go.
+  notebook.keep_draft()
+  @current = next
+}

@@ -22,6 +22,7 @@ pub view Slider(
       value={amount}
       on.input={on.slide(value)}
       on.change={on.release()}
+      on.pointercancel={on.release()}
     />
   </label>
 }
