@@ -9,6 +9,12 @@ fn is_marked_wrong(tab: BrowserTab, x: Int, y: Int) -> Bool {
   color(tab, x, y) == TestColor { r: 0xd8, g: 0x1e, b: 0x3f, a: 255 }
 }
 
+// A thin mark is blended with the rock behind it.
+fn is_tinged_red(tab: BrowserTab, x: Int, y: Int) -> Bool {
+  seen = color(tab, x, y)
+  seen.r - seen.g > 80
+}
+
 test "the pale rock follows the theory" {
   tab = open()
   expect suggests_seam(tab, 330, 100)
@@ -26,6 +32,17 @@ test "a core has a red edge just where the theory is wrong" {
   expect is_marked_wrong(tab, 305, 78) and not is_marked_wrong(tab, 305, 90)
   set_meters(tab, "Slip", -44)
   expect not is_marked_wrong(tab, 305, 78)
+}
+
+test "a core has a red edge even where just one sample is wrong" {
+  tab = open()
+
+  // This meets the real fault 111.2 m up, and the theory's 110.7 m up.
+  drill_at(tab, 216)
+  add_fault(tab, 25, -44)
+  tab.click("Adjust 1. Fault")
+  expect tab.texts(css(".core header"))[3] == "Core A 99%"
+  expect is_tinged_red(tab, 221, 111) and not is_tinged_red(tab, 221, 115)
 }
 
 test "moving a step changes the order of events" {
