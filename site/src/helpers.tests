@@ -76,6 +76,12 @@ pub fn suggests_seam(tab: BrowserTab, x: Int, y: Int) -> Bool {
   seen.r > 235 and seen.g > 205 and 130 < seen.b < 165
 }
 
+// A thin mark is blended with the rock behind it.
+pub fn is_tinged_red(tab: BrowserTab, x: Int, y: Int) -> Bool {
+  seen = color(tab, x, y)
+  seen.r - seen.g > 80
+}
+
 pub fn dig(tab: BrowserTab) {
   tab.click("3. Tunnel")
   tab.click("Dig the final tunnel")

@@ -7,7 +7,9 @@ import ../geology/event { Event }
 import ../geology/history { rock_at }
 import ../geology/point { Point, meter }
 import ../geology/rock { Rock }
-import ../helpers { add, color, dig, drill_at, open, shows, steps, suggests_seam }
+import ../helpers {
+  add, color, dig, drill_at, is_tinged_red, open, set_meters, shows, steps, suggests_seam,
+}
 import ./words
 
 with test_tabs
@@ -88,6 +90,29 @@ test "the caption is true of the very spot under the pointer, in and around a sl
     )
     lead = if is_in_core { "This is" } else { "Your theory has" }
     expect near.any(rock => said.starts_with("{lead} {words.rock_name(rock)}"))
+  }
+}
+
+test "every sample that the theory gets wrong has red beside it, however short the stretch" {
+  set_time_limit(120s)
+  found = generator.generate(:wall, 3)
+  tab = open()
+  drill_at(tab, 216)
+  add(tab, "Fault")
+  for (lean, slip) in [(25, -44), (26, -44), (24, -43), (27, -42)] {
+    tab.type("Lean", "{lean * 10}")
+    set_meters(tab, "Slip", slip)
+    tab.click("Adjust 1. Fault")
+    guess: List<Event> = [:fault(211_00, lean * 10, slip * 100)]
+
+    // The wall's core covers the edge, 100 m up.
+    heights = List.filled_by(155, i => 40 + i).filter(y => (y - 100).abs() > 5)
+    spots = heights.filter(
+      y => rock_at(guess, Point { x: 216_00, y: y * 100 })
+        != rock_at(found.events, Point { x: 216_00, y: y * 100 })
+    )
+    expect not spots.is_empty() and spots.all(y => is_tinged_red(tab, 221, y))
+    tab.click("Adjust 1. Fault")
   }
 }
 

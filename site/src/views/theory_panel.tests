@@ -1,18 +1,13 @@
 import test_tabs { BrowserTab, TestColor, css, wait }
 import ../helpers {
-  add, add_fault, color, drag, drill_at, open, pixels, point, set_meters, steps, suggests_seam,
+  add, add_fault, color, drag, drill_at, is_tinged_red, open, pixels, point, set_meters, steps,
+  suggests_seam,
 }
 
 with test_tabs
 
 fn is_marked_wrong(tab: BrowserTab, x: Int, y: Int) -> Bool {
   color(tab, x, y) == TestColor { r: 0xd8, g: 0x1e, b: 0x3f, a: 255 }
-}
-
-// A thin mark is blended with the rock behind it.
-fn is_tinged_red(tab: BrowserTab, x: Int, y: Int) -> Bool {
-  seen = color(tab, x, y)
-  seen.r - seen.g > 80
 }
 
 test "the pale rock follows the theory" {
