@@ -35,7 +35,11 @@ pub fn draw_mismatches(pen: Pen, cores: [Core], theory: [Event]) {
     path = core.path()
     for run in runs.of(core.samples.map(sample => sample.agrees_with(theory))) {
       if run.value { continue }
-      pen.shape(ribbon.outline(path, run.start, run.start + run.size - 1, mismatch_width), alarm)
+      outline = ribbon.outline(path, run.start, run.start + run.size - 1, mismatch_width)
+      pen.shape(outline, alarm)
+
+      // This keeps a stretch in sight even if it's one sample long.
+      pen.line(outline + [outline[0]], alarm, 2.0)
     }
   }
 }
