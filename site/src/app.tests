@@ -16,6 +16,13 @@ test "the page fits a phone" {
   expect not tab.overflows_horizontally(css("html"))
 }
 
+test "the cliff doesn't fill a phone that's on its side" {
+  tab = open()
+  tab.resize(844, 390)
+  cliff = tab.bounding_box(css("canvas"))
+  expect cliff.y + cliff.height <= 390.0
+}
+
 test "the help opens by its button or its key" {
   tab = open()
   tab.click("How to play")
