@@ -23,6 +23,18 @@ test "the cliff doesn't fill a phone that's on its side" {
   expect cliff.y + cliff.height <= 390.0
 }
 
+test "in any window, the whole cliff can be seen, with room for a finger to scroll by" {
+  tab = open()
+  for width in [320, 568, 667, 844, 860, 861, 932, 1366] {
+    for height in [320, 390, 600, 900] {
+      tab.resize(width, height)
+      cliff = tab.bounding_box(css("canvas"))
+      expect cliff.height <= F64(height) - 44.0 and cliff.width >= 290.0
+      expect not tab.overflows_horizontally(css("html"))
+    }
+  }
+}
+
 test "the help opens by its button or its key" {
   tab = open()
   tab.click("How to play")
