@@ -37,7 +37,14 @@ main {
   gap: 10px 20px;
 }
 
-.plate { position: relative; border: 2px solid var(--ink); box-shadow: 0 3px 14px #2b211830; }
+/* A touch on the cliff can't scroll the page, so the cliff never fills the window. */
+.plate {
+  position: relative;
+  width: min(100%, (100dvh - 64px) * 5 / 3);
+  margin-inline: auto;
+  border: 2px solid var(--ink);
+  box-shadow: 0 3px 14px #2b211830;
+}
 
 canvas {
   display: block;
