@@ -1,5 +1,5 @@
 import test_tabs { css }
-import ../helpers { add_fault, drill_at, open, point }
+import ../helpers { add_fault, drill_at, open, pixels, point }
 
 with test_tabs
 
@@ -58,4 +58,24 @@ test "the caption names the rock at the edge of a core, and not the rock along i
   scale = tab.bounding_box(css("canvas")).width / 400.0
   tab.point_at(css("canvas"), 100.0 * scale, (240.0 - 103.6) * scale)
   expect tab.texts(css(".caption")) == ["This is shale, as your theory says."]
+}
+
+test "the arrow keys ask what rock is where, as the pointer does" {
+  tab = open()
+
+  // The marker starts at the wall, 211 m east and 100 m up, and goes 5 m at a time.
+  tab.press_in(css("canvas"), "right")
+  expect tab.texts(css(".caption")) == ["This is bluestone, but your theory has gold seam."]
+  for _ in 0..5 { tab.press("down") }
+  expect tab.texts(css(".caption")) == ["Your theory has redstone here."]
+  (cliff, marker) = (tab.bounding_box(css("canvas")), tab.bounding_box(css(".marker")))
+  (x, y) = pixels(tab, 216, 75)
+  expect (marker.x + marker.width / 2.0 - cliff.x - x).abs() < 1.0
+  expect (marker.y + marker.height / 2.0 - cliff.y - y).abs() < 1.0
+
+  // It stops at the cliff's foot, and goes when the focus does.
+  for _ in 0..20 { tab.press("down") }
+  expect tab.texts(css(".caption")) == ["Your theory has granite here."]
+  tab.press("tab")
+  expect tab.count(css(".marker")) == 0 and tab.has_text(css(".caption"), "Bright rock is real.")
 }
