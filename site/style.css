@@ -69,6 +69,17 @@ canvas {
   pointer-events: none;
 }
 
+.marker {
+  position: absolute;
+  width: 12px;
+  height: 12px;
+  translate: -50% 50%;
+  border: 2px solid var(--ink);
+  border-radius: 50%;
+  box-shadow: 0 0 0 2px var(--paper);
+  pointer-events: none;
+}
+
 .evidence { display: grid; align-content: start; gap: 10px; }
 
 aside { grid-area: 1 / 2 / 3; display: flex; flex-direction: column; gap: 12px; min-width: 0; }

@@ -2,7 +2,7 @@
 import browser
 import ../art/pen { Pen }
 import ../art/scene { Scene }
-import ../geology/point { Point, cliff_height, cliff_width }
+import ../geology/point { Point, cliff_height, cliff_width, meter }
 import ../state/drilling
 import ../state/notebook
 import ../state/picture
@@ -11,6 +11,9 @@ import ../state/stage
 import ../state/tunneling
 import ./caption { Caption }
 
+// This is less than the seam is thick, so the marker can't step over it.
+const marker_step = 5 * meter
+
 pub view Cliff() {
   var width = 0
 
@@ -18,6 +21,9 @@ pub view Cliff() {
   var held: Int? = none
 
   var hovered: Point? = none
+
+  // The arrow keys move a marker, which stands in for the pointer.
+  var marker: Point? = none
 
   task redraw {
     restart on picture.shown, @width
@@ -30,6 +36,16 @@ pub view Cliff() {
     id="cliff"
     role="img"
     aria-label="The cliff, cut open from west to east"
+    tabindex="0"
+    on.keydown={
+      (east, up) = arrow(event.key) else return
+      if event.alt or event.ctrl or event.meta { return }
+      event.prevent_default()
+      @marker = within_cliff(
+        (@marker else session.workings.face()).moved(east * marker_step, up * marker_step)
+      )
+    }
+    on.blur={@marker = none}
     on.mount={ResizeObserver(_ => @width = element.client_width).observe(element)}
     on.pointerdown={
       if event.button != 0 or @held is not none { return }
@@ -37,7 +53,7 @@ pub view Cliff() {
       press(point_under(event), slack_for(event))
     }
     on.pointermove={
-      @hovered = point_under(event)
+      (@hovered, @marker) = (point_under(event), none)
       if @held == event.id { drag(point_under(event), slack_for(event)) }
     }
     on.pointerleave={@hovered = none}
@@ -52,7 +68,22 @@ pub view Cliff() {
       notebook.drop_draft()
     }
   ></canvas>
-  <Caption hovered={@hovered}/>
+  if @marker is some(at) {
+    <span
+      class="marker"
+      style.left="{F64(100 * at.x) / F64(cliff_width)}%"
+      style.bottom="{F64(100 * at.y) / F64(cliff_height)}%"
+    ></span>
+  }
+  <Caption hovered={@marker else @hovered}/>
+}
+
+table arrow(key: Str) -> (Int, Int)? {
+  "ArrowLeft"  => (-1, 0)
+  "ArrowRight" => (1, 0)
+  "ArrowUp"    => (0, 1)
+  "ArrowDown"  => (0, -1)
+  else         => none
 }
 
 fn press(at: Point, slack: Int) {
@@ -89,10 +120,11 @@ fn paint(canvas: HTMLCanvasElement, scene: Scene) {
 
 // A drag may leave the canvas, and then this is the nearest point of its edge.
 fn point_under(event: PointerEvent) -> Point {
-  Point {
-    x: to_length(event.x, event).clamp(0, cliff_width),
-    y: (cliff_height - to_length(event.y, event)).clamp(0, cliff_height),
-  }
+  within_cliff(Point { x: to_length(event.x, event), y: cliff_height - to_length(event.y, event) })
+}
+
+fn within_cliff(at: Point) -> Point {
+  Point { x: at.x.clamp(0, cliff_width), y: at.y.clamp(0, cliff_height) }
 }
 
 // How near to something a press has to be. A finger gets more room than a mouse.
