@@ -1,4 +1,6 @@
-// Invents histories at random, and keeps the first that makes a good puzzle.
+// Invents histories at random, and keeps the first that makes a good puzzle. A seed has to give
+// the same cliff for good, so this draws only by calls that `random` keeps the same across
+// releases.
 import random { Rng }
 import ../geology/dial { Dial, Kind, kind_of }
 import ../geology/event { Event }
@@ -17,7 +19,8 @@ pub fn generate(chapter: Chapter, seed: Seed) -> Mine {
   claim chapter.plots().has(result.events.map(kind_of))
 
   var rng = random.stream(seed, Int(chapter))
-  plot = rng.choice(chapter.plots()) else panic("every chapter has a plot")
+  plots = chapter.plots()
+  plot = plots[rng.below(plots.size)]
   hills = Hills { summit: rng.below(cliff_width), knoll: rng.below(cliff_width) }
   for _ in 0..most_tries {
     found = mine.survey(invent(plot, chapter, edit rng), hills) else continue
@@ -77,12 +80,12 @@ fn invent_thrust(edit rng: Rng) -> Event {
 }
 
 fn pick(dial: Dial, low: Int, high: Int, edit rng: Rng) -> Int {
-  low + dial.step * rng.between(0, (high - low) / dial.step)
+  low + dial.step * rng.below((high - low) / dial.step + 1)
 }
 
 fn either_sign(dial: Dial, low: Int, high: Int, edit rng: Rng) -> Int {
   size = pick(dial, low, high, edit rng)
-  if rng.chance(0.5) { size } else { -size }
+  if rng.float() < 0.5 { size } else { -size }
 }
 
 // A mine is always fair. A good one also has room to work in, a seam that has really gone
