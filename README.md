@@ -35,13 +35,12 @@ what comes back.
 | **Events apply in order, and only to rock that exists.** | Each event acts on just what the ones before it left. Tilts, folds and faults move rock without losing or making any. A fault moves only its east side, up or down by just its slip, and no tilt or plane goes the wrong way. Erosion takes just what's above its surface. A flood fills just the open space, with pebbles below its level and chalk above. A dike replaces just the rock within 5 m east or west of its plane. Nothing makes gold. | How steep an angle is, the shapes of folds and worn ground, and the old beds' heights. That the words and the knobs agree with the rock, and that the list on the page is the order that's used. |
 | **The lost seam is within reach.** | In every mine, the old tunnel is in the seam and ends at other stone, and there's lost seam underground within 80 m of that wall. The miners will dig to it on the real history, and that tunnel strikes. | That the generator finds such a history. It checks each one that it invents as the page runs, and would panic after 10,000 failures. Also that the player's dials can be set to it, and that the page offers all the spots that the miners would dig to. |
 | **Every event leaves a trace.** | A cliff follows one of its chapter's plots, and without any one of its events, under 98% of it would be right. The generator checks the second on every call. | How the share of the cliff that's right is measured, which is by a sample every 3 m. |
-| **The stars are earned.** | A tunnel strikes if, and only if, the real history has lost seam on its way or within 3 m of its end, looking every half meter. The second star takes 90% of the samples in every core, and the third a score of 90% for the cliff. All are judged on the theory and the tunnel as they were dug, and digging on the real history earns all three. Awarding stars never lowers a chapter's best. | That score's measure, as above. Only its range is proved, and that the real history gets 100%. |
-| **A few holes, and one tunnel.** | An expedition never has more holes than it's allowed, or the same one twice. A move on a saved game is made if, and only if, that save allows it, and after the tunnel nothing changes its holes, its theory or its tunnel. A fair save comes back with just its own holes and tunnel. | That the page saves only by such moves, across reloads and tabs, even in a tab that has missed another's save. That it asks before it digs. |
+| **The stars are earned.** | A tunnel strikes if, and only if, there's gold that counts on its way or within 3 m of its end, looking every half meter. Only real lost seam counts, and every target on the real history does. The second star takes 90% of the samples in every core, and the third a score of 90% for the cliff. All are judged on the theory and the tunnel as they were dug, and digging to any target on the real history earns all three. Awarding stars never lowers a chapter's best. | Which other lost seam counts: that the tail of the miners' own doesn't, and that the rest does. That score's measure, as above. Only its range is proved, and that the real history gets 100%. |
+| **A few holes, and one tunnel.** | An expedition never has more holes than it's allowed, or two along the same route. A move on a saved game is made if, and only if, that save allows it. A theory is changed or dug on only by a move that names it as it's saved, and after the tunnel nothing changes the holes, the theory or the tunnel. A fair save comes back with just its own holes and tunnel. | That the page saves only by such moves, and names the theory that it was showing, across reloads and tabs, even in a tab that has missed another's save. That it asks before it digs. |
 | **A seed always means the same cliff.** | Nothing. | 61 cliffs in each chapter, with three cores from each, match a record in game/seeds.tests. A finished game, written out as it's saved, keeps its stars. |
-| **Fine-tune does no harm.** | It never lowers the fit, and keeps the events' kinds and order. | That it helps, that it's offered from 70%, and that the fit is the cores' average. |
+| **Fine-tune never fits the cores worse.** | It never lowers the fit, and keeps the events' kinds and order. If every core matched, they all still do. | That it helps, that it's offered from 70%, that the tunnel waits for it, and that the fit is the cores' average. It sees only the cores, so it may get less of the cliff right. |
 
-The notes on missing and repeated beds, the replay and all the controls are only tested. A browser
-has no lock on its storage, so if two tabs save within a few milliseconds, one move may be lost.
+The notes on missing and repeated beds, the caption, the replay and all the controls are only tested.
 
 ## What I decided
 
@@ -53,14 +52,22 @@ has no lock on its storage, so if two tabs save within a few milliseconds, one m
 - Seam is *lost* if it's more than 8 m above or below the old tunnel, or beyond an end of it and
   more than 8 m from that end. Nearer seam is what the miners already have, so it can't be aimed at
   or struck.
+- The miners' seam can taper on past that. So gold is a strike only if a fault has carried it away
+  from the wall, or if it runs unbroken to the middle of the lost seam, as it can behind a dike.
+- If another tab has changed the theory unseen, an edit or a tunnel is refused, and the page says so.
 - A hole that has been drilled can't be taken back, or drilled again. A theory has up to 8 events.
 - The answer is worked out in the browser, so nothing stops someone who wants to cheat.
 
-**An open question:** should a sliver of the old seam count as a strike? Where a fault lies almost
-along the beds, the old seam tapers on for more than 8 m past the wall, and by the rule above its
-tip is lost seam. A tunnel that clips it then strikes on a wrong theory. Of the first 3,000 cliffs
-in each chapter, 101 in chapter 3 have such a tip (cliff 163 is one), 4 in chapter 4, and none in
-the others. It's left so, since ruling it out would change either those cliffs or saved verdicts.
+## Open questions
+
+- **Should a cliff be thrown out if its lost seam still touches the old one?** Of the first 8,000 in
+  each chapter, three do. In chapter 6's cliff 5960, erosion has only worn the seam thin, so a tunnel
+  straight on strikes. In chapter 3's cliffs 5954 and 6178, the fault has left one against the other.
+  They're kept, since throwing them out would change the rock under their saves and links.
+- **Should each game be saved by itself?** They're all saved as one value, and a browser has no lock
+  on that. So if two tabs save within about 5 ms, one move is lost, even if they're on different
+  cliffs. And if one game is damaged, they all start afresh. Saving them apart would confine both to
+  one cliff, but everyone's saves would have to be moved over.
 
 ## The code
 
