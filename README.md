@@ -11,6 +11,9 @@ you have a few boreholes and one tunnel with which to find it again.
 3. **Tunnel** to a spot where your theory puts the seam. Then the whole cliff is revealed, and you
    can replay what really happened.
 
+Press a core in the tray to open its **log**, which measures each bed and says how far off your
+theory has each contact. From there, **tie** it to a second core, to read off a slip or a dip.
+
 There's a star for striking the seam, one for matching every core to 90%, and one for having 90% of
 the cliff right. Each of the six chapters makes new cliffs on request, and a cliff's address can be
 shared. Games are saved in the browser.
@@ -42,6 +45,32 @@ what comes back.
 
 The notes on missing and repeated beds, the caption, the replay and all the controls are only tested.
 
+## Logs and ties
+
+- A log has a row for each stretch of one rock along the core's center line, however thin. Depth is
+  the straight distance from the first sample, and thickness runs to the next row's depth, or the
+  last sample's.
+- Slanted cores flicker at contacts. So, working from the start, a stretch under 2 m thick with the
+  same rock before and after it becomes part of that rock, unless it's gold.
+- A contact is at the first sample of each row after the first. It's ordinary between old beds that
+  are neighbors, or between pebble bed and chalk. It's a "Fault" between other old beds, "Erosion or
+  a fault" between an old bed and pebble bed or chalk, and a "Dike" beside basalt.
+- The theory agrees at an ordinary contact if it has those rocks meet within 1 m. Otherwise the log
+  gives the nearest place straight above or below, within the cliff, and the higher of two as near.
+- A tie joins each ordinary contact to every one of the same two rocks in the other core. If its
+  ends are under 5 m apart east to west, it gives only their difference in height.
+- Ties go when the log closes, and opening another cliff closes it.
+- The tray's notes and its spoken list of beds follow the log. A dike doesn't make a bed repeated.
+- Core letters cover neither each other, the scale nor a knob's label. On a phone, the caption
+  doesn't hide the rig.
+
+These must always hold:
+
+- Logs and ties depend only on the cores and the theory, and tell nothing else of the hidden rock.
+- A log's rows cover its core with no gap or overlap, and keep all its gold. "Fault" always marks a
+  real fault, and the real history agrees at every ordinary contact.
+- Reading logs changes no hole, theory, score or save.
+
 ## What I decided
 
 - The old beds are the same in every cliff, and today's hills are carved last. Neither is a guess.
@@ -58,16 +87,16 @@ The notes on missing and repeated beds, the caption, the replay and all the cont
 - A hole that has been drilled can't be taken back, or drilled again. A theory has up to 8 events.
 - The answer is worked out in the browser, so nothing stops someone who wants to cheat.
 
-## Open questions
+## Limits
 
-- **Should a cliff be thrown out if its lost seam still touches the old one?** Of the first 8,000 in
-  each chapter, three do. In chapter 6's cliff 5960, erosion has only worn the seam thin, so a tunnel
-  straight on strikes. In chapter 3's cliffs 5954 and 6178, the fault has left one against the other.
-  They're kept, since throwing them out would change the rock under their saves and links.
-- **Should each game be saved by itself?** They're all saved as one value, and a browser has no lock
-  on that. So if two tabs save within about 5 ms, one move is lost, even if they're on different
-  cliffs. And if one game is damaged, they all start afresh. Saving them apart would confine both to
-  one cliff, but everyone's saves would have to be moved over.
+- **In a rare cliff, the lost seam still touches the old one.** Of the first 8,000 in each chapter,
+  three do. In chapter 6's cliff 5960, erosion has only worn the seam thin, so a tunnel straight on
+  strikes. In chapter 3's cliffs 5954 and 6178, the fault has left one against the other. They stay,
+  since throwing them out would change the rock under their saves and links.
+- **Games are saved together,** as one value, and a browser has no lock on that. So if two tabs save
+  within about 5 ms, one move is lost, even if they're on different cliffs. And if one game is
+  damaged, they all start afresh.
+- **The star for the cores needs no borehole.** With none drilled, the three given cores earn it.
 
 ## The code
 
