@@ -20,6 +20,8 @@ pub table Rock | title: Str {
   basalt       | "Basalt"
 }
 
+pub fn Rock.is_old_bed(self) -> Bool { self is not :pebbles | :chalk | :basalt }
+
 // A speck of rock, and where it was when it formed.
 pub data Grain { rock: Rock, origin: Point }
 

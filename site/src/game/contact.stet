@@ -1,0 +1,84 @@
+// The places in a log where one rock gives way to another, and how a theory does at them.
+import ../geology/event { Event }
+import ../geology/history { rock_at }
+import ../geology/point { Point, cliff_height, meter }
+import ../geology/rock { Rock }
+import ./core { Core }
+import ./log
+import ./path { cell }
+
+// A theory agrees with a contact if it has the same rocks meet this near.
+const leeway = meter
+
+pub type Nature = ordinary | fault | erosion_or_fault | dike
+
+pub fn nature_of(one: Rock, other: Rock) -> Nature {
+  if one == :basalt or other == :basalt { return :dike }
+  if one.is_old_bed() != other.is_old_bed() { return :erosion_or_fault }
+  if (Int(one) - Int(other)).abs() == 1 { :ordinary } else { :fault }
+}
+
+// It's at the first sample of the rock that comes `after`, which is the core's sample `index`.
+pub data Contact { index: Size, at: Point, before: Rock, after: Rock }
+
+pub fn contacts(core: Core) -> List<Contact> {
+  rows = log.rows(core)
+  var found = List<Contact>()
+  for i in 1..rows.size {
+    (some(before), some(after)) = (rows[i - 1].rock, rows[i].rock) else continue
+    found.push(Contact { index: rows[i].start, at: rows[i].at, before, after })
+  }
+
+  found
+}
+
+pub fn Contact.nature(self) -> Nature { nature_of(@before, @after) }
+
+// Whether these are its two rocks, in either order.
+pub fn Contact.is_between(self, one: Rock?, other: Rock?) -> Bool {
+  (one == @before and other == @after) or (one == @after and other == @before)
+}
+
+// A theory that's `off` has the rocks meet this much higher, or lower if it's negative.
+pub type Standing = agrees | off(up: Int) | absent
+
+// A theory is sampled on the same grid as a core. Two rocks meet halfway between neighboring cells
+// that hold them.
+pub fn Contact.standing(self, theory: [Event]) -> Standing {
+  if @is_met_nearby(theory) { return :agrees }
+  up = @nearest_meeting(theory) else return :absent
+  :off(up)
+}
+
+// This looks sideways too, since a steep fault can put two neighboring beds side by side.
+fn Contact.is_met_nearby(self, theory: [Event]) -> Bool {
+  span = leeway / cell
+  for east in -span..span {
+    for up in -span..span {
+      from = @at.moved(east * cell, up * cell)
+      if @is_met_in_leeway(theory, from, cell, 0) or @is_met_in_leeway(theory, from, 0, cell) {
+        return true
+      }
+    }
+  }
+
+  false
+}
+
+fn Contact.is_met_in_leeway(self, theory: [Event], from: Point, east: Int, up: Int) -> Bool {
+  from.moved(east / 2, up / 2).squared_distance(@at) <= leeway * leeway
+    and @is_between(rock_at(theory, from), rock_at(theory, from.moved(east, up)))
+}
+
+// This goes up the cliff, so the higher of two that are as near is the one that's kept.
+fn Contact.nearest_meeting(self, theory: [Event]) -> Int? {
+  var nearest: Int? = none
+  for level in 0..cliff_height / cell {
+    below = Point { x: @at.x, y: level * cell }
+    up = below.y + cell / 2 - @at.y
+    if nearest is some(best) and best.abs() < up.abs() { continue }
+    if @is_between(rock_at(theory, below), rock_at(theory, below.moved(0, cell))) { nearest = up }
+  }
+
+  nearest
+}
