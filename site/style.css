@@ -180,3 +180,37 @@ aside hgroup p { color: var(--faded); }
 @media (max-width: 860px) and (orientation: portrait) {
   .plate { position: sticky; top: 0; z-index: 2; }
 }
+
+/* However far an open log is scrolled, the cliff stays in sight. On a phone, it goes under the cliff. */
+@media (max-width: 860px) and (orientation: portrait) {
+  html:has(.log) { scroll-padding-top: calc(60vw + 16px); }
+  .log { max-height: calc(100dvh - 60vw - 24px); }
+}
+
+/* On a phone that's on its side, everything else scrolls past the cliff. */
+@media (orientation: landscape) and ((max-width: 860px) or (max-height: 599px)) {
+  main:has(.log) { display: grid; grid-template-columns: minmax(0, 1fr) minmax(290px, 40%); column-gap: 10px; }
+  main:has(.log) .plate { grid-area: 1 / 1 / 3; align-self: start; position: sticky; top: 0; }
+  main:has(.log) aside { grid-area: 1 / 2; }
+  .log { max-height: calc(100dvh - 8px); }
+}
+
+/* In a larger window, it has the room that's left below the cliff. */
+@media (min-width: 861px) and (min-height: 600px) {
+  main:has(.log) { height: calc(100dvh - 76px); grid-template-rows: auto minmax(0, 1fr); }
+}
+
+@media (min-width: 861px) and (max-width: 1199px) and (min-height: 600px) {
+  main:has(.log) .plate { width: min(100%, 75dvh); }
+  main:has(.log) .evidence { display: flex; flex-direction: column; overflow-y: auto; }
+  .log { flex: none; max-height: 100%; }
+}
+
+/* In a wide one, it has a column of its own. */
+@media (min-width: 1200px) and (min-height: 600px) {
+  .game:has(.log) { max-width: calc(max(600px, (100dvh - 280px) * 5 / 3) + 740px); }
+  main:has(.log) { position: relative; grid-template-columns: minmax(0, 1fr) 300px 360px; }
+  main:has(.log) aside { grid-column: 3; }
+  main:has(.log) .evidence { grid-area: 2 / 1; overflow-y: auto; }
+  .log { position: absolute; top: 0; right: 380px; width: 300px; max-height: 100%; }
+}

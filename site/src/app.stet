@@ -5,6 +5,7 @@ import widgets/tooltips
 import ./views/cliff { Cliff }
 import ./views/desk { Desk }
 import ./views/help { Help }
+import ./views/log_sheet { LogSheet }
 import ./views/masthead { Masthead }
 import ./views/tray { Legend, Tray }
 
@@ -16,7 +17,7 @@ view Page() {
     <main>
       <div class="plate"><Cliff/></div>
       <Desk/>
-      <div class="evidence"><Legend/><Tray/></div>
+      <div class="evidence"><LogSheet/><Legend/><Tray/></div>
     </main>
     <Help/>
     <dialog.ConfirmDialog/>

@@ -8,6 +8,7 @@ svg { display: block; width: 100%; height: 12px; shape-rendering: crispEdges; }
 .tray { display: grid; grid-template-columns: repeat(auto-fill, minmax(160px, 1fr)); gap: 6px; }
 
 .core {
+  position: relative;
   margin: 0;
   padding: 4px 8px 6px;
   border: 1px solid var(--rule);
@@ -18,6 +19,13 @@ svg { display: block; width: 100%; height: 12px; shape-rendering: crispEdges; }
 
 .core header { display: flex; justify-content: space-between; }
 .core p { margin: 3px 0 0; font-size: 0.7rem; line-height: 1.2; }
+
+/* The whole card opens the core's log. */
+.core button { display: flex; align-items: center; gap: 4px; white-space: nowrap; }
+.core button::after { content: ""; position: absolute; inset: 0; }
+.core button :global(svg) { color: var(--primary-text); }
+.core:hover { border-color: var(--primary); }
+.core:has([aria-expanded="true"]) { border-color: var(--primary); box-shadow: inset 0 0 0 1px var(--primary); }
 
 .agreement { display: flex; align-items: center; gap: 2px; color: var(--alarm); font-weight: 600; }
 .matched .agreement { color: var(--good); }

@@ -7,6 +7,7 @@ import ../game/runs
 import ../geology/history { rock_at }
 import ../geology/rock { Rock }
 import ../state/drilling
+import ../state/logbook
 import ../state/notebook
 import ./words
 
@@ -20,18 +21,27 @@ pub view Legend() {
 
 pub view Tray() {
   <ul class="tray" aria-label="Cores">
-    for core in drilling.cores key core.name { <CoreCard core={core}/> }
+    for index, core in drilling.cores key core.name { <CoreCard core={core} index={index}/> }
   </ul>
 }
 
-view CoreCard(core: Core) {
+view CoreCard(core: Core, index: Size) {
   live is_matched = core.is_matched_by(notebook.events)
+  live is_open = logbook.open_index == index
   live missing = log.missing(core)
   live repeated = log.repeated(core)
 
   <li class="core" class.matched={@is_matched}>
     <header>
-      <b>{core.name}</b>
+      <button
+        class="plain"
+        aria-label="Log of {core.name}"
+        aria-expanded={@is_open}
+        on.click={if @is_open { logbook.close() } else { logbook.open(index) }}
+      >
+        <b>{core.name}</b>
+        <Icon name={icons.scroll_text}/>
+      </button>
       " "
       <span class="agreement">
         "{percent(core.agreement(notebook.events))}%"

@@ -1,10 +1,24 @@
 // How lengths and directions are put into words.
+import ../game/log { Row }
 import ../geology/dial { Setting, settings }
 import ../geology/event { Event }
 import ../geology/point { Point, degree, meter }
 import ../geology/rock { Rock }
 
 pub fn meters(length: Int) -> Text { "{(length + meter / 2).floor_div(meter)} m" }
+
+pub fn tenths(length: Int) -> Text { "{(F64(decimeters(length)) / 10.0).to_fixed(1)} m" }
+
+// This goes by the depths as they're shown, so that a log's figures add up.
+pub fn thickness(row: Row) -> Text {
+  tenths(10 * (decimeters(row.depth + row.thickness) - decimeters(row.depth)))
+}
+
+fn decimeters(length: Int) -> Int { (length + 5).floor_div(10) }
+
+pub fn higher_or_lower(amount: Int) -> Str {
+  if amount < 0 { "lower" } else { "higher" }
+}
 
 pub fn side(amount: Int) -> Str {
   if amount < 0 { "west" } else { "east" }
@@ -55,6 +69,8 @@ fn up_or_down(amount: Int) -> Str {
 fn degrees(angle: Int) -> Text {
   if angle % degree == 0 { "{angle / degree}°" } else { "{angle / degree}.{angle % degree}°" }
 }
+
+expect [0, 4, 5, 8_44, 179_96].map(tenths) == ["0.0 m", "0.0 m", "0.1 m", "8.4 m", "180.0 m"]
 
 expect details(:tilt(-5)) == "east down 0.5°"
 expect details(:fold(140_00, 8_00, 260_00)) == "crest at 140 m, 16 m tall, 260 m long"
