@@ -1,7 +1,19 @@
 // What's drawn over the cliff to help the player work on it.
 import ../game/grips { Guide }
+import ../game/tie { Tie }
 import ../geology/point { meter }
-import ./pen { Pen, accent }
+import ./pen { Pen, accent, paper }
+
+const violet = "#5b21b6"
+
+pub fn draw_ties(pen: Pen, ties: [Tie]) {
+  for tie in ties {
+    ends = [tie.west.at, tie.east.at]
+    pen.faintly(0.7, () => pen.line(ends, paper, 4.0))
+    pen.line(ends, violet, 2.0)
+    for at in ends { pen.disc(at, 2.5, violet) }
+  }
+}
 
 pub fn draw_guide(pen: Pen, guide: Guide) {
   for line in guide.lines { pen.dashed(line) }

@@ -4,6 +4,7 @@ import ../game/core { Core }
 import ../game/expedition { given_cores }
 import ../game/grips { Guide }
 import ../game/hole { Hole }
+import ../game/tie { Tie }
 import ../game/workings { Workings }
 import ../geology/event { Event }
 import ../geology/point { Point }
@@ -27,6 +28,7 @@ pub data Scene {
   real_rock: OffscreenCanvas?,
   theory: List<Event>,
   theory_rock: OffscreenCanvas?,
+  ties: List<Tie>,
   tool: Tool,
   finale: Finale?,
   screening: Screening?,
@@ -40,6 +42,7 @@ pub fn Scene.draw(self, pen: Pen) {
   landscape.draw_pithead(pen, hills)
   landscape.underground(pen, hills, () => @draw_rock(pen))
   landscape.draw_turf(pen, hills)
+  guides.draw_ties(pen, @ties)
   landscape.draw_rulers(pen)
   diggings.draw_names(pen, @cores)
   @draw_tool(pen)

@@ -4,6 +4,7 @@ import ../art/plate
 import ../art/scene { Scene, Tool }
 import ../art/screening { Screening }
 import ./drilling
+import ./logbook
 import ./notebook
 import ./replay
 import ./session
@@ -48,6 +49,7 @@ pub live shown = Scene {
   real_rock: @real_rock.image,
   theory: notebook.events,
   theory_rock: @theory_rock.image,
+  ties: logbook.ties else [],
   tool: @tool,
   finale: @finale,
   screening: film(),

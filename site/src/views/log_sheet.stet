@@ -6,6 +6,7 @@ import ../game/core { Core }
 import ../game/log { Row }
 import ../state/logbook
 import ../state/notebook
+import ./tie_list { TieList }
 import ./words
 
 // A row is drawn to this scale, unless its words need more room.
@@ -26,6 +27,7 @@ view Sheet(core: Core) {
       </button>
     </header>
     <div class="pages" tabindex="0" role="group" aria-labelledby="log-title">
+      <TieList/>
       <Column core={core}/>
     </div>
   </section>

@@ -1,5 +1,6 @@
 // How lengths and directions are put into words.
 import ../game/log { Row }
+import ../game/tie { Tie }
 import ../geology/dial { Setting, settings }
 import ../geology/event { Event }
 import ../geology/point { Point, degree, meter }
@@ -54,6 +55,13 @@ pub fn reading(setting: Setting) -> Text {
 pub fn offset(from: Point, to: Point) -> Text {
   (east, up) = (to.x - from.x, to.y - from.y)
   "{meters(east.abs())} {side(east)}, {meters(up.abs())} {up_or_down(up)}"
+}
+
+pub fn measures(tie: Tie) -> Text {
+  height = tenths(tie.rise().abs())
+  slope = tie.slope() else return "ends {height} apart in height"
+  rise = if tie.rise() == 0 { "level" } else { "{height} {higher_or_lower(tie.rise())}" }
+  "east end {rise} and {tenths(tie.run())} east, a slope of {slope}°"
 }
 
 pub fn details(event: Event) -> Text { settings(event).map(reading).join(", ") }
