@@ -28,7 +28,7 @@ table color_of(rock: Rock) -> u32 {
   :mudstone  => 0x8a5670
   :marl      => 0x9fb5a0
   :siltstone => 0xa8876a
-  :pebbles   => 0xb4704f
+  :pebbles   => 0xb3a6d4
   :chalk     => 0xefe8d6
   :basalt    => 0x25302e
 }

@@ -32,6 +32,16 @@ test "no two rocks have the same color" {
   expect Set.of(Rock.all.map(pigment.channels)).size == Rock.all.size
 }
 
+test "pebble bed can be told from every rock by color alone, and from redstone even in gray" {
+  (red, green, blue) = pigment.channels(:pebbles)
+  for rock in Rock.all.filter(rock => rock != :pebbles) {
+    other = pigment.channels(rock)
+    gaps = [Int(red) - other.0, Int(green) - other.1, Int(blue) - other.2]
+    expect gaps.any(gap => gap.abs() >= 30)
+    if rock == :redstone { expect gaps.sum() >= 200 }
+  }
+}
+
 test "any history can be painted" (events: List<Event>) {
   expect paint(events[..min(events.size, 8)], 20).size == 4 * 20 * 12
 }
