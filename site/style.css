@@ -173,8 +173,13 @@ aside hgroup p { color: var(--faded); }
   .game { padding: 0 10px 16px; }
   h1 { font-size: 1.05rem; }
   .masthead > button { padding-inline: 8px; }
-  .caption { top: 2px; font-size: 0.62rem; }
   main { display: flex; flex-direction: column; }
+}
+
+/* A phone's sky has no room for both the rig and the caption, so that goes in the frame. */
+@media (max-width: 860px), (max-height: 599px) {
+  .plate { width: min(100%, (100dvh - 80px) * 5 / 3); border-top-width: 18px; }
+  .caption { top: -18px; padding: 0; background: none; color: var(--sheet); font-size: 0.62rem; line-height: 18px; }
 }
 
 @media (max-width: 860px) and (orientation: portrait) {

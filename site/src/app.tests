@@ -35,6 +35,16 @@ test "in any window, the whole cliff can be seen, with room for a finger to scro
   }
 }
 
+test "on a phone, the caption is clear of the cliff, and so of the rig" {
+  tab = open()
+  for (width, height) in [(320, 568), (360, 740), (430, 932), (568, 320), (844, 390), (932, 430)] {
+    tab.resize(width, height)
+    caption = tab.bounding_box(css(".caption"))
+    expect caption.height > 0.0 and caption.y >= tab.bounding_box(css(".plate")).y
+    expect not caption.overlaps(tab.bounding_box(css("canvas")))
+  }
+}
+
 test "the help opens by its button or its key" {
   tab = open()
   tab.click("How to play")
