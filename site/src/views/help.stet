@@ -38,6 +38,7 @@ pub view Help() {
     <dialog.Dialog class="help" aria-label="How to play" on.close={@is_open = false}>
       <h2 tabindex="-1" autofocus>"How to play"</h2>
       <Instructions/>
+      <LogsAndTies/>
       <h3>"What can happen to rock"</h3>
       <p>
         "Events happen from the top of your list down, each to just the rock that's there by then."
@@ -49,7 +50,7 @@ pub view Help() {
       </ul>
       <h3>"Keys"</h3>
       <shortcuts.Sheet commands={@commands}/>
-      <p>"To name the rock at a spot, point at it, or tab to the cliff and use the arrow keys."</p>
+      <p>"To name the rock at a spot, point at it, or tab to the cliff and use the arrow keys. In a log, Escape closes it."</p>
       <button class="primary" on.click={@is_open = false}>"Back to the mine"</button>
     </dialog.Dialog>
   }
@@ -70,4 +71,17 @@ view Instructions() {
       "Dig once, to where your theory puts the seam. There's a star for striking it, one for matching every core, and one for having {percent(close_enough)}% of the cliff right."
     </li>
   </ol>
+}
+
+view LogsAndTies() {
+  <h3>"Logs and ties"</h3>
+  <p>
+    "Press a core in the tray to open its log, and again to close it. A log gives each bed's depth along the core, its height and its thickness. "
+    "Where two beds meet that belong together, it says how much higher or lower your theory has that contact. "
+    "Other contacts are marked “Fault”, “Erosion or a fault” or “Dike”."
+  </p>
+  <p>
+    "In a log, choose a second core under “Tie to”. Lines on the cliff then join the ordinary contacts that the two share, and a list measures them. "
+    "In unbroken rock, a tie's slope is the beds' dip. But a tie may cross a fault, and then its difference in height includes the slip."
+  </p>
 }
