@@ -8,8 +8,9 @@ import ../game/workings { Workings }
 import ../geology/event { Event }
 import ../geology/point { Point, meter }
 import ./landscape { sketch }
-import ./pen { Pen, accent, alarm, ink, paper }
+import ./pen { Label, Pen, accent, alarm, ink, paper }
 import ./ribbon
+import ./room { Patch }
 
 pub const core_width = 8 * meter
 const mismatch_width = core_width + 360
@@ -57,14 +58,22 @@ pub fn draw_gallery(pen: Pen, route: [Point]) {
   }
 }
 
-// A borehole's letter is at its far end, since several may start from one spot.
-pub fn draw_names(pen: Pen, cores: [Core]) {
+// A borehole's letter is at its far end, since several may start from one spot. It steps aside from
+// other letters and from what's taken, and then a line leads back to its core.
+pub fn draw_names(pen: Pen, cores: [Core], taken: [Patch]) {
   (shaft, tunnel) = (cores[0].samples, cores[1].samples)
-  pen.label("shaft", shaft[shaft.size / 8].at.moved(8 * meter, 0), align: :left)
-  pen.label("old tunnel", tunnel[tunnel.size / 3].at.moved(0, -12 * meter))
-  for index, core in cores[given_cores..] {
-    at = core.samples[core.samples.size - 1].at
-    pen.disc(at, pen.mark_radius() + 1.0, ink)
+  names = [
+    Label { text: "shaft", at: shaft[shaft.size / 8].at.moved(8 * meter, 0), align: :left },
+    Label { text: "old tunnel", at: tunnel[tunnel.size / 3].at.moved(0, -12 * meter) },
+  ]
+
+  radius = pen.mark_radius() + 1.0
+  tips = cores[given_cores..].map(core => core.samples[core.samples.size - 1].at)
+  spots = room.arrange(tips, pen.centimeters(radius), taken + names.map(name => pen.patch_of(name)))
+  for index, at in spots { pen.line([tips[index], at], ink, 1.5) }
+  for name in names { pen.write(name) }
+  for index, at in spots {
+    pen.disc(at, radius, ink)
     pen.disc(at, pen.mark_radius(), paper)
     pen.label(letter(index), at)
   }

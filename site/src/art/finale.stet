@@ -5,7 +5,7 @@ import ../game/path
 import ../game/workings { Workings, chamber_radius, reach }
 import ../geology/point { Point, cliff_height, cliff_width, meter }
 import ./diggings
-import ./pen { Pen, accent, alarm, ink, paper }
+import ./pen { Label, Pen, accent, alarm, ink, paper }
 
 // `dug` and `unveiled` each run from 0 to 1, one after the other.
 pub data Finale { target: Point, has_struck: Bool, dug: F64, unveiled: F64, curtain_x: Int }
@@ -70,12 +70,22 @@ fn draw_glow(pen: Pen, at: Point, radius: Int) {
 }
 
 pub fn Finale.draw_curtain(self, pen: Pen) {
-  if @curtain_x >= cliff_width { return }
-  middle = Point { x: @curtain_x, y: 30 * meter }
-  pen.line([Point { ..middle, y: 0 }, Point { ..middle, y: cliff_height }], paper, 3.0)
-  pen.knob(middle)
-  pen.label("real", middle.moved(-8 * meter, 0), align: :right)
-  pen.label("your theory", middle.moved(8 * meter, 0), align: :left)
+  knob = @curtain_knob() else return
+  pen.line([Point { ..knob, y: 0 }, Point { ..knob, y: cliff_height }], paper, 3.0)
+  pen.knob(knob)
+  for label in curtain_labels(knob) { pen.write(label) }
+}
+
+pub fn Finale.curtain_knob(self) -> Point? {
+  if @curtain_x >= cliff_width { return none }
+  Point { x: @curtain_x, y: 30 * meter }
+}
+
+pub fn curtain_labels(knob: Point) -> List<Label> {
+  [
+    Label { text: "real", at: knob.moved(-8 * meter, 0), align: :right },
+    Label { text: "your theory", at: knob.moved(8 * meter, 0), align: :left },
+  ]
 }
 
 fn circle(center: Point, radius: Int) -> List<Point> {

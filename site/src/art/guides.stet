@@ -1,8 +1,8 @@
 // What's drawn over the cliff to help the player work on it.
-import ../game/grips { Guide }
+import ../game/grips { Guide, Knob }
 import ../game/tie { Tie }
 import ../geology/point { meter }
-import ./pen { Pen, accent, paper }
+import ./pen { Label, Pen, accent, paper }
 
 const violet = "#5b21b6"
 
@@ -19,6 +19,10 @@ pub fn draw_guide(pen: Pen, guide: Guide) {
   for line in guide.lines { pen.dashed(line) }
   for knob in guide.knobs {
     pen.knob(knob.shown_at())
-    pen.label(knob.grip.name, knob.shown_at().moved(0, 9 * meter), color: accent)
+    pen.write(label_of(knob))
   }
+}
+
+pub fn label_of(knob: Knob) -> Label {
+  Label { text: knob.grip.name, at: knob.shown_at().moved(0, 9 * meter), color: accent }
 }

@@ -3,7 +3,7 @@ import browser
 import ../geology/event { shaft_x }
 import ../geology/hills { Hills }
 import ../geology/point { Point, cliff_height, cliff_width, meter }
-import ./pen { Pen, ink }
+import ./pen { Label, Pen, ink }
 
 pub fn draw_sky(pen: Pen) {
   sky = pen.context.create_linear_gradient(0, 0, 0, pen.length(55 * meter))
@@ -76,23 +76,21 @@ pub fn sketch(base: Point, offsets: [(Int, Int)]) -> List<Point> {
 }
 
 // Heights up the west edge, and distances along the foot.
+const height_ticks: List<Point> = List.filled_by(3, i => Point { x: 0, y: (i + 1) * 50 * meter })
+const distance_ticks: List<Point> = List.filled_by(7, i => Point { x: (i + 1) * 50 * meter, y: 0 })
+
 pub fn draw_rulers(pen: Pen) {
-  for y in 50 * meter..cliff_height - 50 * meter by 50 * meter {
-    tick = Point { x: 0, y }
-    pen.line(sketch(tick, [(0, 0), (2, 0)]), ink, 1.0)
-    pen.label("{y / meter} m", tick.moved(3 * meter, 0), align: :left)
-  }
+  for tick in height_ticks { pen.line(sketch(tick, [(0, 0), (2, 0)]), ink, 1.0) }
+  for tick in distance_ticks { pen.line(sketch(tick, [(0, 0), (0, 2)]), ink, 1.0) }
+  for label in ruler_labels() { pen.write(label) }
+}
 
-  for x in 50 * meter..cliff_width by 50 * meter {
-    tick = Point { x, y: 0 }
-    pen.line(sketch(tick, [(0, 0), (0, 2)]), ink, 1.0)
-    pen.label("{x / meter} m", tick.moved(0, 6 * meter))
-  }
-
-  pen.label("West", Point { x: 3 * meter, y: cliff_height - 6 * meter }, align: :left)
-  pen.label(
-    "East",
-    Point { x: cliff_width - 3 * meter, y: cliff_height - 6 * meter },
-    align: :right,
-  )
+pub fn ruler_labels() -> List<Label> {
+  top = cliff_height - 6 * meter
+  height_ticks.map(tick => Label { text: "{tick.y / meter} m", at: tick.moved(3 * meter, 0), align: :left })
+    + distance_ticks.map(tick => Label { text: "{tick.x / meter} m", at: tick.moved(0, 6 * meter) })
+    + [
+      Label { text: "West", at: Point { x: 3 * meter, y: top }, align: :left },
+      Label { text: "East", at: Point { x: cliff_width - 3 * meter, y: top }, align: :right },
+    ]
 }

@@ -2,6 +2,7 @@
 import browser
 import math { tau }
 import ../geology/point { Point, cliff_height, cliff_width }
+import ./room { Patch }
 
 pub const ink = "#2b2118"
 pub const paper = "#f6efdf"
@@ -14,6 +15,8 @@ pub data Pen { context: CanvasRenderingContext2D, width: F64 }
 pub fn Pen.height(self) -> F64 { @length(cliff_height) }
 
 pub fn Pen.length(self, centimeters: Int) -> F64 { F64(centimeters) * @width / F64(cliff_width) }
+
+pub fn Pen.centimeters(self, pixels: F64) -> Int { (pixels * F64(cliff_width) / @width).ceil().to_int_clamped() }
 
 pub fn Pen.x(self, at: Point) -> F64 { @length(at.x) }
 
@@ -53,17 +56,48 @@ pub fn Pen.disc(self, at: Point, radius: F64, color: Str) {
 }
 
 // Words with a halo of paper, so that they can be read over any rock.
+pub data Label { text: Text, at: Point, color: Text = ink, align: CanvasTextAlign = :center }
+
+const halo = 3.5
+
 pub fn Pen.label(self, text: Str, at: Point, color: Str = ink, align: CanvasTextAlign = :center) {
-  @context.font = "600 {if @width < 600.0 { 9 } else { 12 }}px system-ui, sans-serif"
-  @context.text_align = align
+  @write(Label { text, at, color, align })
+}
+
+pub fn Pen.write(self, label: Label) {
+  @set_font()
+  @context.text_align = label.align
   @context.text_baseline = :middle
   @context.line_join = :round
-  @context.line_width = 3.5
+  @context.line_width = halo
   @context.stroke_style = paper
-  @context.stroke_text(text, @x(at), @y(at))
-  @context.fill_style = color
-  @context.fill_text(text, @x(at), @y(at))
+  @context.stroke_text(label.text, @x(label.at), @y(label.at))
+  @context.fill_style = label.color
+  @context.fill_text(label.text, @x(label.at), @y(label.at))
 }
+
+// The part of the cliff that a label covers.
+pub fn Pen.patch_of(self, label: Label) -> Patch {
+  @set_font()
+  half_width = @centimeters(@context.measure_text(label.text).width / 2.0)
+  east = match label.align {
+    :left => half_width
+    :right => -half_width
+    else => 0
+  }
+
+  Patch {
+    middle: label.at.moved(east, 0),
+    half_width: half_width + @centimeters(halo / 2.0),
+    half_height: @centimeters((@font_size() + halo) / 2.0),
+  }
+}
+
+fn Pen.font_size(self) -> F64 {
+  if @width < 600.0 { 9.0 } else { 12.0 }
+}
+
+fn Pen.set_font(self) { @context.font = "600 {@font_size()}px system-ui, sans-serif" }
 
 // Stretches a picture over the whole cliff.
 pub fn Pen.picture(self, image: OffscreenCanvas) {

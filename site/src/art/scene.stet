@@ -13,6 +13,7 @@ import ./finale { Finale }
 import ./guides
 import ./landscape
 import ./pen { Pen, paper }
+import ./room { Patch }
 import ./screening { Screening }
 
 // The theory is a pale wash, so that it can't be taken for the rock that has really been seen.
@@ -43,13 +44,30 @@ pub fn Scene.draw(self, pen: Pen) {
   landscape.underground(pen, hills, () => @draw_rock(pen))
   landscape.draw_turf(pen, hills)
   guides.draw_ties(pen, @ties)
+  diggings.draw_names(pen, @cores, @kept_clear(pen))
   landscape.draw_rulers(pen)
-  diggings.draw_names(pen, @cores)
   @draw_tool(pen)
   if @finale is some(ending) {
     ending.draw_tunnel(pen, @workings)
     ending.draw_curtain(pen)
   }
+}
+
+// What the cores' letters have to keep off: the scale, and each labeled knob with its label.
+fn Scene.kept_clear(self, pen: Pen) -> List<Patch> {
+  var labels = landscape.ruler_labels(), knobs = List<Point>()
+  if @tool is :knobs(guide) {
+    labels += guide.knobs.map(guides.label_of)
+    knobs += guide.knobs.map(knob => knob.shown_at())
+  }
+
+  if @finale?.curtain_knob() is some(knob) {
+    labels += finale.curtain_labels(knob)
+    knobs.push(knob)
+  }
+
+  labels.map(label => pen.patch_of(label))
+    + knobs.map(at => room.square(at, pen.centimeters(pen.mark_radius())))
 }
 
 fn Scene.draw_rock(self, pen: Pen) {

@@ -208,3 +208,55 @@ test "a dike that's said to lean east is drawn with its top to the east" {
   helpers.point(tab, 330, 150)
   expect tab.texts(css(".caption")) == ["Your theory has basalt here."]
 }
+
+// How much bare paper there is in a box, which reaches so many meters each way. Only a letter's
+// disc, a knob or the halo of a label has any.
+fn paper_around(tab: BrowserTab, x: Int, y: Int, across: Int, up: Int) -> Int {
+  (left, top) = helpers.pixels(tab, x, y)
+  step = helpers.pixels(tab, 1, 0).0
+  var count = 0
+  for column in -across..=across {
+    for row in -up..=up {
+      seen = tab.color_at(css("canvas"), left + step * F64(column), top + step * F64(row))
+      if (seen.r, seen.g, seen.b) == (0xf6, 0xef, 0xdf) { count += 1 }
+    }
+  }
+
+  count
+}
+
+test "two cores that end a meter apart each show a whole letter" {
+  set_time_limit(120s)
+  tab = open()
+  drill_at(tab, 251)
+  one = paper_around(tab, 251, 28, 16, 16)
+  drill_at(tab, 252)
+  expect one > 20 and 10 * paper_around(tab, 251, 28, 16, 16) > 17 * one
+}
+
+test "a core's letter keeps off the scale" {
+  set_time_limit(120s)
+  tab = open()
+  bare = paper_around(tab, 6, 100, 5, 3)
+
+  // This ends at the west edge, 100 m up.
+  drill_at(tab, 95, bearing: -45)
+  expect paper_around(tab, 6, 100, 5, 3) == bare
+  expect paper_around(tab, 6, 100, 5, 16) > bare + 20
+}
+
+test "a core's letter keeps off a knob's label" {
+  set_time_limit(120s)
+  tab = open()
+
+  // The slip's knob is 30 m up, and the core ends just where its label is.
+  helpers.add_fault(tab, 0, -70)
+  wait(1s)
+  (bare, around) = (paper_around(tab, 251, 39, 7, 3), paper_around(tab, 251, 39, 16, 16))
+  tab.click("1. Drill")
+  drill_at(tab, 313, bearing: -20)
+  tab.click("2. Explain")
+  wait(1s)
+  expect bare > 0 and paper_around(tab, 251, 39, 7, 3) == bare
+  expect paper_around(tab, 251, 39, 16, 16) > around + 20
+}
