@@ -87,7 +87,11 @@ pub fn draw_rulers(pen: Pen) {
 
 pub fn ruler_labels() -> List<Label> {
   top = cliff_height - 6 * meter
-  height_ticks.map(tick => Label { text: "{tick.y / meter} m", at: tick.moved(3 * meter, 0), align: :left })
+  height_ticks.map(tick => Label {
+    text: "{tick.y / meter} m",
+    at: tick.moved(3 * meter, 0),
+    align: :left,
+  })
     + distance_ticks.map(tick => Label { text: "{tick.x / meter} m", at: tick.moved(0, 6 * meter) })
     + [
       Label { text: "West", at: Point { x: 3 * meter, y: top }, align: :left },

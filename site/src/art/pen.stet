@@ -16,7 +16,9 @@ pub fn Pen.height(self) -> F64 { @length(cliff_height) }
 
 pub fn Pen.length(self, centimeters: Int) -> F64 { F64(centimeters) * @width / F64(cliff_width) }
 
-pub fn Pen.centimeters(self, pixels: F64) -> Int { (pixels * F64(cliff_width) / @width).ceil().to_int_clamped() }
+pub fn Pen.centimeters(self, pixels: F64) -> Int {
+  (pixels * F64(cliff_width) / @width).ceil().to_int_clamped()
+}
 
 pub fn Pen.x(self, at: Point) -> F64 { @length(at.x) }
 

@@ -50,7 +50,9 @@ pub view Help() {
       </ul>
       <h3>"Keys"</h3>
       <shortcuts.Sheet commands={@commands}/>
-      <p>"To name the rock at a spot, point at it, or tab to the cliff and use the arrow keys. In a log, Escape closes it."</p>
+      <p>
+        "To name the rock at a spot, point at it, or tab to the cliff and use the arrow keys. In a log, Escape closes it."
+      </p>
       <button class="primary" on.click={@is_open = false}>"Back to the mine"</button>
     </dialog.Dialog>
   }
