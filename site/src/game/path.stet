@@ -14,6 +14,12 @@ fn cell_of(length: Int) -> Int { (length + cell / 2).floor_div(cell) }
 
 spec fn are_neighbors(a: Point, b: Point) -> Bool { (a.x - b.x).abs() + (a.y - b.y).abs() == cell }
 
+// Cells of the grid, each beside the one before.
+pub spec fn is_chain(cells: [Point]) -> Bool {
+  cells.all(at => at.x % 50 == 0 and at.y % 50 == 0)
+    and every i in 1..cells.size { are_neighbors(cells[i - 1], cells[i]) }
+}
+
 // The line from start to end passes through this cell's square, or touches its corner.
 spec fn is_on_line(at: Point, start: Point, end: Point) -> Bool {
   (width, height) = ((end.x - start.x).abs(), (end.y - start.y).abs())
@@ -47,6 +53,7 @@ pub fn between(from: Point, to: Point) -> List<Point> {
   claim every i in 1..result.size { are_neighbors(result[i - 1], result[i]) }
   claim every place in result { is_on_line(place, snap(from), snap(to)) }
   claim every place in result { place.x % 50 == 0 and place.y % 50 == 0 }
+  claim is_chain(result)
 
   (start, end) = (snap(from), snap(to))
   (width, height) = ((end.x - start.x).abs(), (end.y - start.y).abs())

@@ -9,16 +9,36 @@ const shortest_run = 5 * meter
 pub data Tie { west: Contact, east: Contact } where west.at.x <= east.at.x
 
 pub fn ties(one: Core, other: Core) -> List<Tie> {
-  others = contacts(other)
-  var found = List<Tie>()
-  for here in contacts(one) {
-    if here.nature() != :ordinary { continue }
-    for there in others {
-      if here.is_between(there.before, there.after) { found.push(joining(here, there)) }
+  spec ours = contacts(one)
+  spec theirs = contacts(other)
+
+  // A tie joins two ordinary contacts of the same rocks, one in each core.
+  claim every tie in result {
+    are_alike(tie.west, tie.east)
+      and ((ours.has(tie.west) and theirs.has(tie.east))
+        or (ours.has(tie.east) and theirs.has(tie.west)))
+  }
+
+  // Every such pair has one.
+  claim every here in ours {
+    every there in theirs {
+      if are_alike(here, there) { result.has(joining(here, there)) }
     }
   }
 
-  found
+  others = contacts(other)
+  contacts(one).filter(here => here.nature() == :ordinary).flat_map(here => {
+    others
+      .filter(there => here.is_between(there.before, there.after))
+      .map(there => joining(here, there))
+  })
+}
+
+spec fn are_alike(a: Contact, b: Contact) -> Bool {
+  a.nature() == :ordinary
+    and b.nature() == :ordinary
+    and ((a.before == b.before and a.after == b.after)
+      or (a.before == b.after and a.after == b.before))
 }
 
 fn joining(a: Contact, b: Contact) -> Tie {

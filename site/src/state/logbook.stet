@@ -24,8 +24,20 @@ task start_afresh {
 
 fn core_at(index: Size?) -> Core? { drilling.cores.get(try index) }
 
-pub fn open(index: Size) { (@open_index, @tied_index) = (index, none) }
+pub fn open(index: Size) {
+  claim never uses Storage
 
-pub fn tie_to(index: Size?) { @tied_index = index }
+  (@open_index, @tied_index) = (index, none)
+}
 
-pub fn close() { (@open_index, @tied_index) = (none, none) }
+pub fn tie_to(index: Size?) {
+  claim never uses Storage
+
+  @tied_index = index
+}
+
+pub fn close() {
+  claim never uses Storage
+
+  (@open_index, @tied_index) = (none, none)
+}
