@@ -82,10 +82,6 @@ fn Contact.is_met_nearby(self, theory: [Event]) -> Bool {
     }
   }
 
-  prove not @is_met_in_leeway(theory, @at.moved(0 * cell, 0 * cell), cell, 0)
-  prove not @is_met_in_leeway(theory, @at.moved(0 * cell, 0 * cell), 0, cell)
-  prove not @is_met_in_leeway(theory, @at.moved(-1 * cell, 0 * cell), cell, 0)
-  prove not @is_met_in_leeway(theory, @at.moved(0 * cell, -1 * cell), 0, cell)
   false
 }
 
@@ -108,16 +104,6 @@ fn Contact.nearest_meeting(self, theory: [Event]) -> Int? {
 
   var nearest: Int? = none
   for level in 0..cliff_height / cell {
-    invariant if nearest is some(kept) {
-      any seen in 0..level {
-        @is_met_above(theory, seen) and kept == 50 * seen + 25 - @at.y
-      }
-    }
-
-    invariant every seen in 0..level {
-      if @is_met_above(theory, seen) { is_as_good(nearest, 50 * seen + 25 - @at.y) }
-    }
-
     below = Point { x: @at.x, y: level * cell }
     up = below.y + cell / 2 - @at.y
     if nearest is some(best) and best.abs() < up.abs() { continue }
@@ -146,9 +132,6 @@ pub proof fn the_truth_agrees(core: Core, events: [Event], found: Contact) {
   require is_chain(core.path())
 
   claim found.standing(events) == :agrees
-
-  prove core.path()[found.index] == found.at
-  prove core.path()[found.index - 1] == core.samples[found.index - 1].at
 }
 
 // In any history that follows a chapter's plot, "Fault" marks a place where one really slipped.

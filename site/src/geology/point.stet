@@ -72,7 +72,6 @@ proof fn nearness_is_gentle(a: i32, b: i32, period: Int) {
   claim (nearness(a, period) - nearness(b, period)).abs() <= 12
 
   spec gap = (a.abs() % period - b.abs() % period).abs()
-  prove (a.abs() / period - b.abs() / period).abs() <= 1
   prove gap <= 70 or gap >= period - 70
 }
 
@@ -80,9 +79,6 @@ proof fn easing_is_gentle(a: Int, b: Int) {
   require 0 <= a <= unit and 0 <= b <= unit and (a - b).abs() <= 12
 
   claim (eased(a) - eased(b)).abs() <= 80
-
-  prove 0 <= a * a <= unit * unit and 0 <= b * b <= unit * unit
-  prove (a * a - b * b).abs() <= 24 * unit
 
   if a <= b {
     products_stay_near(a * a / unit, b * b / unit, 3 * unit - 2 * a, 3 * unit - 2 * b)
@@ -97,7 +93,4 @@ proof fn products_stay_near(one: Int, grown: Int, other: Int, shrunk: Int) {
   require 0 <= shrunk <= other <= min(shrunk + 24, 3 * unit)
 
   claim (one * other - grown * shrunk).abs() <= 75 * unit
-
-  prove 0 <= (grown - one) * shrunk <= 75 * unit
-  prove 0 <= one * (other - shrunk) <= 24 * unit
 }
