@@ -42,8 +42,13 @@ what comes back.
 | **A few holes, and one tunnel.** | An expedition never has more holes than it's allowed, or two along the same route. A move on a saved game is made if, and only if, that save allows it. A theory is changed or dug on only by a move that names it as it's saved, and after the tunnel nothing changes the holes, the theory or the tunnel. A fair save comes back with just its own holes and tunnel. | That the page saves only by such moves, and names the theory that it was showing, across reloads and tabs, even in a tab that has missed another's save. That it asks before it digs. |
 | **A seed always means the same cliff.** | Nothing. | 61 cliffs in each chapter, with three cores from each, match a record in game/seeds.tests. A finished game, written out as it's saved, keeps its stars. |
 | **Fine-tune never fits the cores worse.** | It never lowers the fit, and keeps the events' kinds and order. If every core matched, they all still do. | That it helps, that it's offered from 70%, that the tunnel waits for it, and that the fit is the cores' average. It sees only the cores, so it may get less of the cliff right. |
+| **A log's rows cover its core, and keep all its gold.** | The rows run from the first sample to the last with no gap or overlap, in samples or in depth. Each begins and ends in its own rock, which isn't the next row's, and every sample of gold is in a row of gold. | That just the flickers are merged, how depth is measured, and how the figures are rounded. |
+| **A log's contacts are true.** | At each contact, the core goes from the one rock to the other. Take an unbroken chain of cells, as every borehole is. The history that it's cut from agrees at every contact. If that history follows a chapter's plot, a "Fault" in the cliff has a fault that slipped between its two samples. The search above and below finds the nearest place where a theory has the rocks meet, the higher of two as near, and finds none only if there's none, looking every half meter. | That no contact is left out, and which mark each gets. That a theory agrees only within 1 m. That the three given cores keep these rules too. |
+| **Ties join like contacts.** | Each tie joins two ordinary contacts of the same rocks, one from each core, and every such pair has a tie. | That no pair has two, and a tie's figures and its line. |
+| **Reading a log tells no secrets, and changes nothing.** | Opening, tying and closing never touch what's saved. Rows, contacts and ties are worked out by functions that are given only cores and a theory. | That the page gives those the player's theory, that its controls change nothing else, and that a log gets no further than the bit has. |
 
-The notes on missing and repeated beds, the caption, the replay and all the controls are only tested.
+The notes on missing and repeated beds, the places of the cores' letters, the caption, the replay
+and all the controls are only tested.
 
 ## Logs and ties
 
@@ -63,6 +68,19 @@ The notes on missing and repeated beds, the caption, the replay and all the cont
 - The tray's notes and its spoken list of beds follow the log. A dike doesn't make a bed repeated.
 - Core letters cover neither each other, the scale nor a knob's label. On a phone, the caption
   doesn't hide the rig.
+
+Where the rules left a choice:
+
+- A theory is sampled every half meter, as a core is, and two rocks meet halfway between neighboring
+  samples. So a sliver of theory that's thinner than that can be missed. "Within 1 m" is in any
+  direction.
+- "Within the cliff" is from its foot to 240 m up, even where today's hills are lower. That keeps
+  the hills out of a log, and still gives the slip when a theory has a contact in the sky.
+- A stretch that has taken in a flicker is itself merged, if it's still under 2 m and has the same
+  rock on both sides.
+- A thickness is the difference of two depths as they're shown, so a log's figures add up.
+- Opening another core's log drops the ties.
+- Pebble bed is lilac on the cliff too, so that the key stays true.
 
 These must always hold:
 
@@ -109,4 +127,6 @@ people's saved games and links. game/seeds.tests is there to fail when that happ
 It uses Stet's look, icons, tabs, menus, dialog, toasts, tooltips, shortcuts, extra/sortable and
 extra/undo. It leaves extra/zoomable, because a drag on the cliff aims the rig or moves a knob, and
 extra/panes, because the cliff has a fixed shape and takes what room there is. It leaves
-extra/data_table too, since the cores are a few pictures to compare, and not rows to sort.
+extra/data_table too, since the cores are a few pictures to compare, and not rows to sort. A log is
+a drawn column with notes between its rows, and ties are a list of sentences. A log isn't a dialog,
+since the theory has to stay editable.
