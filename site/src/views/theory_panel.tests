@@ -45,14 +45,19 @@ test "moving a step changes the order of events" {
   add(tab, "Flood")
   add(tab, "Erosion")
   expect tab.count(css(".caution")) == 2
-  expect color(tab, 330, 157).b > 210
+
+  // Open air is bare paper.
+  expect color(tab, 330, 157) == TestColor { r: 0xf6, g: 0xef, b: 0xdf, a: 255 }
   tab.press_in("Move Erosion", "space")
   tab.press("up")
   tab.press("space")
   wait(1s)
   expect steps(tab) == ["1. Erosion to 150 m", "2. Flood to 165 m"]
   expect tab.count(css(".caution")) == 0
-  expect color(tab, 330, 157).b < 190
+
+  // Now it's the pale lilac of pebbles.
+  filled = color(tab, 330, 157)
+  expect filled.r < 230 and filled.g < min(filled.r, filled.b)
 }
 
 test "each change is one step to undo and redo" {
