@@ -23,16 +23,14 @@ test "ties show a fault's slip, whichever core is opened first" {
   for x in [120, 220, 300] { drill_at(tab, x) }
   across = tie_up(tab, "Core A", "Core C")
   expect across.size == 7 and tab.has_text(css(".ties"), "7 ties. A tie may cross a fault")
-  expect across.all(
-    text => text.ends_with(": east end 44.0 m lower and 180.0 m east, a slope of 14°")
-  )
+  expect across.all(text => text.ends_with(": east end 44.0 m lower, 180.0 m east, slope 14°"))
   expect tie_up(tab, "Core C", "Core A") == across
 
   through = tie_up(tab, "Core A", "Core B")
   expect through.size == 9
   expect through.filter(text => text.starts_with("Mudstone")) == [
-    "Mudstone and bluestone: east end level and 100.0 m east, a slope of 0°",
-    "Mudstone and bluestone: east end 44.0 m lower and 100.0 m east, a slope of 24°",
+    "Mudstone and bluestone: east end level, 100.0 m east, slope 0°",
+    "Mudstone and bluestone: east end 44.0 m lower, 100.0 m east, slope 24°",
   ]
 
   tab.click("Log of Tunnel")
@@ -66,9 +64,7 @@ test "ties show the beds' dip" {
   drill_at(tab, 140)
   found = tie_up(tab, "Core A", "Shaft")
   expect found.size == 5
-  expect found.all(
-    text => text.ends_with(": east end 14.5 m higher and 100.0 m east, a slope of 8°")
-  )
+  expect found.all(text => text.ends_with(": east end 14.5 m higher, 100.0 m east, slope 8°"))
 }
 
 test "the keyboard alone ties an upward core to the shaft, on a phone, and nothing is saved" {
@@ -85,7 +81,7 @@ test "the keyboard alone ties an upward core to the shaft, on a phone, and nothi
       "Sandstone and shale",
       "Bluestone and sandstone",
       "Mudstone and bluestone",
-    ].map(rocks => "{rocks}: east end 0.5 m higher and 80.0 m east, a slope of 0°")
+    ].map(rocks => "{rocks}: east end 0.5 m higher, 80.0 m east, slope 0°")
   expect not tab.overflows_horizontally(css("html"))
     and not tab.overflows_horizontally(css(".pages"))
   tab.press("escape")
@@ -97,7 +93,7 @@ test "ends that are under 5 m apart east to west give only their difference in h
   for x in [44, 45] { drill_at(tab, x) }
   expect tie_up(tab, "Core A", "Shaft")[0] == "Marl and mudstone: ends 1.0 m apart in height"
   expect tie_up(tab, "Core B", "Shaft")[0]
-    == "Marl and mudstone: east end 1.0 m higher and 5.0 m east, a slope of 11°"
+    == "Marl and mudstone: east end 1.0 m higher, 5.0 m east, slope 11°"
 }
 
 test "a fault that two cores share isn't tied" {

@@ -61,7 +61,7 @@ pub fn measures(tie: Tie) -> Text {
   height = tenths(tie.rise().abs())
   slope = tie.slope() else return "ends {height} apart in height"
   rise = if tie.rise() == 0 { "level" } else { "{height} {higher_or_lower(tie.rise())}" }
-  "east end {rise} and {tenths(tie.run())} east, a slope of {slope}°"
+  "east end {rise}, {tenths(tie.run())} east, slope {slope}°"
 }
 
 pub fn details(event: Event) -> Text { settings(event).map(reading).join(", ") }
