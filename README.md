@@ -16,7 +16,8 @@ theory has each contact. From there, **tie** it to a second core, to read off a 
 
 There's a star for striking the seam, one for matching every core to 90%, and one for having 90% of
 the cliff right. Each of the six chapters makes new cliffs on request, and a cliff's address can be
-shared. Games are saved in the browser.
+shared. Games are saved in the browser. For a **hard** game, with one borehole fewer and a tunnel of
+50 m in place of 80, press "Hard cliff".
 
 It's written in Stet, whose pages are experimental. It has been tried only in Chromium.
 
@@ -50,6 +51,32 @@ what comes back.
 The notes on missing and repeated beds, the places of the cores' letters, the caption, the replay
 and all the controls are only tested.
 
+## Hard games
+
+- A hard game has one borehole fewer than its chapter's usual, and a final tunnel of at most 50 m.
+  Its stars are judged in the same way, and count toward the chapter's best.
+- Its address ends in `&hard=1`. Any other value means a usual game.
+- A cliff has one game and one theory. Its first hole or tunnel fixes whether it's hard, whichever
+  address opens it later, and the address is put right. Games that were saved before are usual.
+- "Hard cliff" opens a hard game, "New cliff" a usual one, and "Another like this" one like the last.
+  "Chapters" and "Next chapter" open a hard one only if it's already fixed as hard.
+
+Where the rules left a choice, or clashed:
+
+- **About one cliff in seven can't be hard,** since its real history has no target within 50 m. The
+  lost seam has to be within reach, and the rock can't change. So "Hard cliff" passes over those,
+  and `&hard=1` opens one as a usual game, says so, and is taken off the address.
+- A random cliff is never the one that's open, or one that's already fixed the other way.
+- A save with only a theory isn't fixed yet, even if it's from before there were hard games.
+- If another tab has fixed the game unseen, a move is judged as the game was fixed. A tunnel that's
+  now too long is refused, and the page says so.
+
+These must always hold:
+
+- A hard game never has more holes or a longer tunnel than it allows, across reloads and tabs.
+- A cliff's rock is the same in a hard game as in a usual one.
+- Every game, hard or usual, has lost seam within its own tunnel's reach.
+
 ## Logs and ties
 
 - A log has a row for each stretch of one rock along the core's center line, however thin. Depth is
@@ -66,8 +93,8 @@ and all the controls are only tested.
   ends are under 5 m apart east to west, it gives only their difference in height.
 - Ties go when the log closes, and opening another cliff closes it.
 - The tray's notes and its spoken list of beds follow the log. A dike doesn't make a bed repeated.
-- Core letters cover neither each other, the scale nor a knob's label. On a phone, the caption
-  doesn't hide the rig.
+- Core letters cover neither each other, the scale nor a knob's label. At any size, the caption
+  doesn't hide the rig, and no rock is alone on a line of the key.
 
 Where the rules left a choice:
 
@@ -115,6 +142,8 @@ These must always hold:
   within about 5 ms, one move is lost, even if they're on different cliffs. And if one game is
   damaged, they all start afresh.
 - **The star for the cores needs no borehole.** With none drilled, the three given cores earn it.
+- **A core that ends while flickering at the seam can call a bed repeated.** Gold is never merged
+  away, so the shale or limestone on each side of a flicker of it counts twice.
 
 ## The code
 
