@@ -2,7 +2,7 @@
 import browser
 import math { tau }
 import ../game/path
-import ../game/workings { Workings, chamber_radius, reach }
+import ../game/workings { Workings, chamber_radius }
 import ../geology/point { Point, cliff_height, cliff_width, meter }
 import ./diggings
 import ./pen { Label, Pen, accent, alarm, ink, paper }
@@ -10,7 +10,7 @@ import ./pen { Label, Pen, accent, alarm, ink, paper }
 // `dug` and `unveiled` each run from 0 to 1, one after the other.
 pub data Finale { target: Point, has_struck: Bool, dug: F64, unveiled: F64, curtain_x: Int }
 
-pub fn draw_plan(pen: Pen, workings: Workings, target: Point?) {
+pub fn draw_plan(pen: Pen, workings: Workings, target: Point?, reach: Int) {
   face = workings.face()
   pen.faintly(0.7, () => pen.dashed(circle(face, reach)))
   pen.label("tunnel's reach", face.moved(-reach * 7 / 10, -reach * 7 / 10), color: accent)

@@ -21,7 +21,7 @@ const theory_strength = 0.4
 
 // What the pointer can move just now. A rig is busy while it stands over a hole that it has
 // drilled.
-pub type Tool = nothing | rig(Hole) | busy_rig(Hole) | knobs(Guide) | target(Point?)
+pub type Tool = nothing | rig(Hole) | busy_rig(Hole) | knobs(Guide) | target(at: Point?, reach: Int)
 
 pub data Scene {
   workings: Workings,
@@ -93,6 +93,6 @@ fn Scene.draw_tool(self, pen: Pen) {
     }
     :busy_rig(hole) => diggings.draw_rig(pen, @workings, hole)
     :knobs(guide) => guides.draw_guide(pen, guide)
-    :target(at) => finale.draw_plan(pen, @workings, at)
+    :target(at, reach) => finale.draw_plan(pen, @workings, at, reach)
   }
 }

@@ -2,6 +2,7 @@
 import ../geology/event { Event }
 import ../geology/point { Point, meter }
 import ./core { Core, close_enough }
+import ./difficulty { Difficulty }
 import ./hole { Hole }
 import ./mine { Mine }
 import ./path
@@ -18,6 +19,7 @@ pub data Ending { theory: List<Event>, target: Point }
 pub type Expedition {
   pub readonly mine: Mine,
   pub readonly allowance: Size,
+  pub readonly difficulty: Difficulty,
   pub readonly holes: List<Hole>,
   pub readonly cores: List<Core>,
   pub readonly ending: Ending?,
@@ -30,7 +32,9 @@ pub type Expedition {
   claim every i in 0..@holes.size {
     runs_along(@cores[given_cores + i], @holes[i], @mine.workings)
   }
-  claim if @ending is some(dug) { dug.is_allowed(@mine.workings) }
+  claim if @ending is some(dug) { dug.is_allowed(@mine.workings, @difficulty) }
+  // The lost seam is within the reach of this game's own tunnel.
+  claim @mine.suits(@difficulty)
 
 // There are no more holes than the allowance, the rig can drill them all, and no two go the same
 // way.
@@ -46,12 +50,19 @@ spec fn runs_along(drilled: Core, hole: Hole, workings: Workings) -> Bool {
 }
 
 // The tunnel is within reach, and goes to where its theory has lost seam.
-pub spec fn Ending.is_allowed(self, workings: Workings) -> Bool {
-  workings.can_reach(@target) and workings.is_lost_seam(@theory, @target)
+pub spec fn Ending.is_allowed(self, workings: Workings, difficulty: Difficulty) -> Bool {
+  workings.can_reach(@target, difficulty) and workings.is_lost_seam(@theory, @target)
 }
 
-pub fn Expedition.new(take mine: Mine, allowance: Size) -> Expedition {
+pub fn Expedition.new(
+  take mine: Mine,
+  allowance: Size,
+  difficulty: Difficulty = :usual,
+) -> Expedition {
+  require mine.suits(difficulty)
+
   claim identical(result.mine, mine) and result.allowance == allowance
+  claim result.difficulty == difficulty
   claim result.holes.is_empty() and result.ending is none
 
   workings = mine.workings
@@ -62,7 +73,7 @@ pub fn Expedition.new(take mine: Mine, allowance: Size) -> Expedition {
     core.cut("Tunnel", mine.events, workings.tunnel),
     core.cut("Wall", mine.events, path.between(wall, Point { ..face, x: face.x + wall_probe })),
   ]
-  Expedition { mine, allowance, holes: [], cores, ending: none }
+  Expedition { mine, allowance, difficulty, holes: [], cores, ending: none }
 }
 
 pub fn Expedition.holes_left(self) -> Size { @allowance - @holes.size }
@@ -83,7 +94,7 @@ pub fn Expedition.drill(edit self, hole: Hole) -> Bool {
     == (old @ending is none and are_allowed(old @holes + [hole], @allowance, @mine.workings))
   claim if result { @holes == old @holes + [hole] } else { identical(self, old self) }
   claim identical(@mine, old @mine) and @cores[..old @cores.size] == old @cores
-  claim @allowance == old @allowance and @ending == old @ending
+  claim @allowance == old @allowance and @difficulty == old @difficulty and @ending == old @ending
   claim if old @ending is not none { identical(self, old self) }
 
   if not @can_drill(hole) { return false }
@@ -97,15 +108,16 @@ pub fn letter(index: Size) -> Text { "{Char(u8('A' + index))}" }
 // The miners will only dig to a place where the theory puts the lost seam.
 pub fn Expedition.can_dig(self, theory: [Event], target: Point) -> Bool {
   @ending is none
-    and @mine.workings.can_reach(target)
+    and @mine.workings.can_reach(target, @difficulty)
     and @mine.workings.is_lost_seam(theory, target)
 }
 
 pub fn Expedition.dig(edit self, theory: [Event], target: Point) -> Bool {
-  claim result == (old @ending is none and Ending { theory, target }.is_allowed(@mine.workings))
+  claim result
+    == (old @ending is none and Ending { theory, target }.is_allowed(@mine.workings, @difficulty))
   claim if result { @ending == Ending { theory, target } } else { identical(self, old self) }
   claim identical(@mine, old @mine) and @cores == old @cores
-  claim @allowance == old @allowance and @holes == old @holes
+  claim @allowance == old @allowance and @difficulty == old @difficulty and @holes == old @holes
 
   // There's only one final tunnel.
   claim if old @ending is not none { identical(self, old self) }
@@ -167,15 +179,17 @@ pub proof fn crossing_cores_agree(expedition: Expedition) {
   }
 }
 
-// Every mine can be won. The real history matches all the cores, the miners will dig where it
-// says, and that tunnel strikes the seam.
+// Every game can be won, hard or not. The real history matches all the cores, the miners will dig
+// where it says, and that tunnel strikes the seam.
 pub proof fn the_truth_wins(expedition: Expedition) {
   require expedition.ending is none
 
   spec mine = expedition.mine
+  spec targets = mine.workings.targets(mine.events, expedition.difficulty)
   claim every core in expedition.cores { core.agreement(mine.events) == 100_00 }
-  claim not mine.lost_seam.is_empty()
-  claim every target in mine.lost_seam {
+  claim not targets.is_empty()
+  claim if expedition.difficulty == :usual { targets == mine.lost_seam }
+  claim every target in targets {
     expedition.can_dig(mine.events, target) and mine.strikes(target)
   }
 }
@@ -185,7 +199,7 @@ pub proof fn the_truth_earns_every_star(expedition: Expedition) {
   claim if expedition.verdict() returns some(judged) {
     if expedition.ending is some(dug)
         and dug.theory == expedition.mine.events
-        and expedition.mine.workings.targets(dug.theory).has(dug.target) {
+        and expedition.mine.workings.targets(dug.theory, expedition.difficulty).has(dug.target) {
       judged.stars() == 3
     }
   }

@@ -48,6 +48,14 @@ test "the tunnel has to end in reach, on the theory's seam" {
   expect expedition.dig(truth, at(274, 70))
 }
 
+test "a hard game's tunnel can go 50 m, and no further" {
+  var expedition = Expedition(started().mine, 2, difficulty: :hard)
+  expect not expedition.dig(truth, at(274, 70))
+  expect not expedition.dig(truth, at(240, 70).moved(1, 0))
+  expect expedition.dig(truth, at(240, 70))
+  expect expedition.verdict()?.stars() == 3
+}
+
 test "nothing can be drilled or dug after the final tunnel" {
   var expedition = started()
   expect expedition.verdict() is none

@@ -5,6 +5,7 @@ import ../geology/history { grain_at, is_faulted_between, rock_at }
 import ../geology/point { Point, cliff_width, meter }
 import ../geology/rock { Rock, seam_level }
 import ./core { perfect }
+import ./difficulty { Difficulty }
 import ./path { cell }
 import ./workings { Workings, chamber, is_in_chamber, is_within }
 
@@ -18,11 +19,11 @@ pub type Mine {
   claim every at in @workings.tunnel { rock_at(@events, at) == Rock.seam }
   claim runs_east(@workings.tunnel)
   claim rock_at(@events, @workings.face().moved(50, 0)) is some(wall) and wall != Rock.seam
-  // The seam goes on somewhere else, within the final tunnel's reach.
+  // The seam goes on somewhere else, within a usual tunnel's reach.
   claim not @lost_seam.is_empty()
-  claim @lost_seam == @workings.targets(@events)
+  claim @lost_seam == @workings.lost_seam(@events)
   claim every at in @lost_seam {
-    @workings.can_reach(at) and @workings.is_lost_seam(@events, at)
+    @workings.can_reach(at, :usual) and @workings.is_lost_seam(@events, at)
   }
 
 // The tunnel starts at the shaft, and has a point every half meter.
@@ -43,6 +44,15 @@ pub proof fn lost_seam_is_new_seam(mine: Mine, theory: [Event], at: Point) {
   claim if workings.tunnel.all(worked => not is_within(8_00, worked, at)) {
     is_lost == (rock_at(theory, at) == Rock.seam)
   }
+}
+
+// Whether the real history gives such a game's tunnel somewhere to go. In about one mine in seven,
+// the lost seam is too far for a hard one.
+pub fn Mine.suits(self, difficulty: Difficulty) -> Bool {
+  claim result == not @workings.targets(@events, difficulty).is_empty()
+  claim if difficulty == :usual { result }
+
+  @lost_seam.any(at => @workings.can_reach(at, difficulty))
 }
 
 // Whether this spot has the gold that the miners are after. Their own seam can taper on well past
@@ -101,7 +111,7 @@ pub fn survey(events: [Event], hills: Hills) -> Mine? {
   if tunnel.is_empty() { return none }
   workings = Workings { hills, tunnel }
   if not is_other_stone(rock_at(events, next_east(workings.face()))) { return none }
-  lost_seam = workings.targets(events)
+  lost_seam = workings.lost_seam(events)
   if lost_seam.is_empty() { return none }
   Mine { events, workings, lost_seam }
 }

@@ -27,6 +27,23 @@ test "the lost seam is listed as far as a tunnel can go" {
   expect dropped().lost_seam == List.filled_by(74, i => at(201 + i, 70))
 }
 
+test "a hard game's targets stop at 50 m" {
+  // 40 m across and 30 m down is just 50 m.
+  mine = dropped()
+  expect mine.workings.targets(mine.events, :hard) == List.filled_by(40, i => at(201 + i, 70))
+  expect mine.workings.targets(mine.events, :usual) == mine.lost_seam
+}
+
+fn suits_hard(slip: Int) -> Bool {
+  (survey([:fault(200_00, 24_0, slip * meter)], ground) else panic("it's in reach")).suits(:hard)
+}
+
+test suits_hard {
+  -49 => true
+  -50 => true
+  -51 => false
+}
+
 test "a history is refused if the seam never ends" {
   expect survey([], ground) is none
   expect survey([:tilt(5_0)], ground) is none
@@ -102,7 +119,7 @@ fn expect_only_the_lost_seam_strikes(mine: Mine) {
 
   for spot in joined_to(mine.lost_seam[0], mine) {
     is_clear_of_tunnel = mine.workings.tunnel_at(spot.x).distance(spot) > 8 * meter
-    if is_clear_of_tunnel and mine.workings.can_reach(spot) { expect mine.strikes(spot) }
+    if is_clear_of_tunnel and mine.workings.can_reach(spot, :usual) { expect mine.strikes(spot) }
   }
 }
 

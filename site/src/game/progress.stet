@@ -44,7 +44,7 @@ pub fn Progress.play(edit self, mine: Mine, allowance: Size, move: Move) -> Bool
   }
 
   claim if result { are_allowed(@holes, allowance, mine.workings) }
-  claim if result and @ending() is some(dug) { dug.is_allowed(mine.workings) }
+  claim if result and @ending() is some(dug) { dug.is_allowed(mine.workings, :usual) }
 
   var played = resume(mine, allowance, @holes, ending: @ending())
   is_allowed = match move {
@@ -70,7 +70,7 @@ pub fn resume(mine: Mine, allowance: Size, holes: [Hole], ending: Ending? = none
   claim if are_allowed(holes, allowance, mine.workings) { result.holes == holes }
   claim every hole in result.holes { holes.has(hole) }
   claim result.ending
-    == if ending is some(dug) and dug.is_allowed(mine.workings) { ending } else { none }
+    == if ending is some(dug) and dug.is_allowed(mine.workings, :usual) { ending } else { none }
 
   var resumed = Expedition(mine, allowance)
   for hole in holes { _ = resumed.drill(hole) }

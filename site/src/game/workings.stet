@@ -5,10 +5,8 @@ import ../geology/hills { Hills }
 import ../geology/history { grain_at, rock_at }
 import ../geology/point { Point, meter }
 import ../geology/rock { Rock, seam_level }
+import ./difficulty { Difficulty }
 import ./path { cell }
-
-// How far the final tunnel can go from the face.
-pub const reach = 80 * meter
 
 // The final tunnel ends in a chamber, which forgives a theory that's this far out.
 pub const chamber_radius = 3 * meter
@@ -37,12 +35,13 @@ pub spec fn is_within(limit: Int, a: Point, b: Point) -> Bool {
   (a.x - b.x) * (a.x - b.x) + (a.y - b.y) * (a.y - b.y) <= limit * limit
 }
 
-pub fn Workings.can_reach(self, target: Point) -> Bool {
+pub fn Workings.can_reach(self, target: Point, difficulty: Difficulty) -> Bool {
   spec is_underground =
     0 <= target.x <= 400_00 and 0 <= target.y <= 240_00 and target.y <= @hills.height_at(target.x)
-  claim result == (is_underground and is_within(80_00, @tunnel[@tunnel.size - 1], target))
+  spec limit = if difficulty == :hard { 50_00 } else { 80_00 }
+  claim result == (is_underground and is_within(limit, @tunnel[@tunnel.size - 1], target))
 
-  @hills.cover(target) and @face().squared_distance(target) <= reach * reach
+  @hills.cover(target) and @face().squared_distance(target) <= difficulty.reach * difficulty.reach
 }
 
 pub fn Workings.is_lost_seam(self, events: [Event], at: Point) -> Bool {
@@ -52,16 +51,28 @@ pub fn Workings.is_lost_seam(self, events: [Event], at: Point) -> Bool {
     and @tunnel_at(at.x).squared_distance(at) > worked_margin * worked_margin
 }
 
-// The places within reach where these events put the middle of the lost seam, from west to east.
-pub fn Workings.targets(self, events: [Event]) -> List<Point> {
-  claim every target in result { @can_reach(target) and @is_lost_seam(events, target) }
+// The places that a game's tunnel can be aimed at, on this theory.
+pub fn Workings.targets(self, theory: [Event], difficulty: Difficulty) -> List<Point> {
+  claim every target in result {
+    @can_reach(target, difficulty) and @is_lost_seam(theory, target)
+  }
 
-  face = @face()
+  @lost_seam(theory).filter(at => @can_reach(at, difficulty))
+}
+
+// The places within a usual tunnel's reach where these events put the middle of the lost seam, from
+// west to east.
+pub fn Workings.lost_seam(self, events: [Event]) -> List<Point> {
+  claim every at in result { @can_reach(at, :usual) and @is_lost_seam(events, at) }
+
+  (face, reach) = (@face(), Difficulty.usual.reach)
   var found = List<Point>()
   for east in -reach..=reach by meter {
     for up in -reach..=reach by meter {
       at = Point { x: face.x + east, y: face.y + up }
-      if @can_reach(at) and is_mid_seam(events, at) and @is_lost_seam(events, at) { found.push(at) }
+      if @can_reach(at, :usual) and is_mid_seam(events, at) and @is_lost_seam(events, at) {
+        found.push(at)
+      }
     }
   }
 

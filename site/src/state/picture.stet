@@ -19,7 +19,7 @@ live tool: Tool = match stage.current {
   :drill if drilling.can_drill => :rig(drilling.plan)
   :drill if session.expedition.has_drilled(drilling.plan) => :busy_rig(drilling.plan)
   :explain if notebook.guide is some(guide) => :knobs(guide)
-  :tunnel => :target(tunneling.target)
+  :tunnel => :target(tunneling.target, session.difficulty.reach)
   else => :nothing
 }
 

@@ -27,6 +27,7 @@ live ending = @game.ending()
 
 pub live steps = @game.steps
 pub live expedition = resume(@mine, @chapter.holes, @holes, ending: @ending)
+pub live difficulty = @expedition.difficulty
 pub live is_over = @expedition.ending is not none
 pub live verdict = @expedition.verdict()
 

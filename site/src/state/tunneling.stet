@@ -18,7 +18,7 @@ pub var unveiled = 1.0
 // Afterward, the real cliff shows to the west of this, and the theory to the east.
 pub var curtain_x = cliff_width
 
-pub live targets = session.workings.targets(notebook.events)
+pub live targets = session.workings.targets(notebook.events, session.difficulty)
 
 pub live target = match @wish {
   some(at) => @targets.min_by(target => target.squared_distance(at))

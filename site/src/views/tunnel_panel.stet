@@ -1,5 +1,4 @@
 import icons { Icon }
-import ../game/workings { reach }
 import ../geology/point { Point }
 import ../state/drilling
 import ../state/session
@@ -9,9 +8,11 @@ import ./slider { Slider }
 import ./words
 
 pub view TunnelPanel() {
+  live reach = words.meters(session.difficulty.reach)
+
   if tunneling.target is some(target) {
     <p class="hint">
-      "The miners will dig to any spot within {words.meters(reach)} where your theory puts the lost seam. Press the cliff to choose it."
+      "The miners will dig to any spot within {@reach} where your theory puts the lost seam. Press the cliff to choose it."
     </p>
     <TargetSlider target={target}/>
     <button
@@ -27,7 +28,7 @@ pub view TunnelPanel() {
     }
   } else {
     <p class="hint">
-      "Your theory puts no lost seam within {words.meters(reach)} of the wall, so the miners have nowhere to dig. The real seam is always that near."
+      "Your theory puts no lost seam within {@reach} of the wall, so the miners have nowhere to dig. The real seam is always that near."
     </p>
   }
 }
