@@ -100,3 +100,18 @@ test stars_for {
   false, 3, 90_00 => 1
   true, 4, 90_00  => 3
 }
+
+fn hard_verdicts(found: Mine, theory: [Event]) -> List<Verdict> {
+  found.workings.targets(theory, :hard).filter_map(target => {
+    var expedition = Expedition(found, 2, difficulty: :hard)
+    _ = expedition.dig(theory, target)
+    expedition.verdict()
+  })
+}
+
+test "in a hard game, every target on the truth wins, and every one on a poor guess misses" {
+  deep = generator.generate(:deep, 1)
+  expect hard_verdicts(deep, deep.events).map(verdict => verdict.stars()) == [3, 3, 3, 3, 3]
+  missed = hard_verdicts(generator.generate(:wall, 3), [:fault(211_00, 24_0, -30_00)])
+  expect missed.size == 54 and not missed.any(verdict => verdict.has_struck)
+}

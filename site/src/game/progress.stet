@@ -2,13 +2,21 @@
 // through the rules again to get the cores.
 import json { Json }
 import ../geology/point { Point }
+import ./chapter { Chapter }
+import ./difficulty { Difficulty }
 import ./expedition { Ending, Expedition, are_allowed }
 import ./hole { Hole }
 import ./mine { Mine }
 import ./theory { Steps, events_of }
+import ./workings { is_within }
 
-// `target` is where the final tunnel went.
-pub data Progress { holes: List<Hole> = [], steps: Steps = [], target: Point? = none }
+// `target` is where the final tunnel went. `is_hard` counts once there's a hole or a tunnel.
+pub data Progress {
+  holes: List<Hole> = [],
+  steps: Steps = [],
+  target: Point? = none,
+  is_hard: Bool = false,
+}
 
 pub Progress is Json
 
@@ -16,13 +24,37 @@ pub fn Progress.ending(self) -> Ending? {
   Ending { theory: events_of(@steps), target: try @target }
 }
 
+// The first hole or tunnel fixes whether a game is hard.
+pub fn Progress.fixed_as(self) -> Difficulty? {
+  claim (result is none) == (@holes.is_empty() and @target is none)
+  claim if result is some(fixed) { (fixed == :hard) == @is_hard }
+
+  if @holes.is_empty() and @target is none { return none }
+  if @is_hard { :hard } else { :usual }
+}
+
+// Until then it's whichever was asked for. But it's never hard where that couldn't be won.
+pub fn Progress.difficulty(self, mine: Mine, asked: Difficulty) -> Difficulty {
+  claim mine.suits(result)
+  claim (result == :hard) == ((@fixed_as() else asked) == :hard and mine.suits(:hard))
+
+  wanted = @fixed_as() else asked
+  if mine.suits(wanted) { wanted } else { :usual }
+}
+
 // A move that rests on the theory names the one that the player was looking at.
 pub type Move = drill(Hole) | revise(seen: Steps, changed: Steps) | dig(Ending)
 
 // Makes a move if the rules allow it. They're asked of this progress, and not of what the page is
 // showing, since a tab may have missed what another one saved.
-pub fn Progress.play(edit self, mine: Mine, allowance: Size, move: Move) -> Bool {
-  spec before = resume(mine, allowance, old @holes, ending: (old self).ending())
+pub fn Progress.play(
+  edit self,
+  mine: Mine,
+  chapter: Chapter,
+  asked: Difficulty,
+  move: Move,
+) -> Bool {
+  spec before = (old self).resumed(mine, chapter, asked)
 
   // A move that's refused changes nothing, and after the tunnel they all are.
   claim if before.ending is not none or not result { identical(self, old self) }
@@ -43,10 +75,22 @@ pub fn Progress.play(edit self, mine: Mine, allowance: Size, move: Move) -> Bool
       and @target == (if move is :dig(plan) { some(plan.target) } else { none })
   }
 
-  claim if result { are_allowed(@holes, allowance, mine.workings) }
-  claim if result and @ending() is some(dug) { dug.is_allowed(mine.workings, :usual) }
+  claim if result { are_allowed(@holes, before.allowance, mine.workings) }
+  claim if result and @ending() is some(dug) { dug.is_allowed(mine.workings, before.difficulty) }
 
-  var played = resume(mine, allowance, @holes, ending: @ending())
+  // A hole or a tunnel fixes the game as it was played, and no later move changes that.
+  spec is_begun = move is not :revise(_, _) or not before.holes.is_empty()
+  claim if result {
+    @fixed_as() == if is_begun { some(before.difficulty) } else { none }
+  }
+
+  // Whatever was asked for, a game that's saved as hard has no more than a hard one allows.
+  claim if result and @is_hard {
+    @holes.size < chapter.holes
+      and if @target is some(end) { is_within(50_00, mine.workings.face(), end) }
+  }
+
+  var played = @resumed(mine, chapter, asked)
   is_allowed = match move {
     :drill(hole) => played.drill(hole)
     :revise(seen, _) => played.ending is none and seen == @steps
@@ -59,20 +103,35 @@ pub fn Progress.play(edit self, mine: Mine, allowance: Size, move: Move) -> Bool
   // What `resume` left out goes for good, or a new theory might bring a refused tunnel to life.
   @holes = played.holes
   @target = played.ending?.target
+  @is_hard = played.difficulty == :hard
   true
 }
 
+fn Progress.resumed(self, mine: Mine, chapter: Chapter, asked: Difficulty) -> Expedition {
+  difficulty = @difficulty(mine, asked)
+  resume(mine, difficulty.allowance(chapter), @holes, ending: @ending(), difficulty: difficulty)
+}
+
 // Anything that the rules wouldn't have allowed is left out.
-pub fn resume(mine: Mine, allowance: Size, holes: [Hole], ending: Ending? = none) -> Expedition {
+pub fn resume(
+  mine: Mine,
+  allowance: Size,
+  holes: [Hole],
+  ending: Ending? = none,
+  difficulty: Difficulty = :usual,
+) -> Expedition {
+  require mine.suits(difficulty)
+
   claim identical(result.mine, mine) and result.allowance == allowance
+  claim result.difficulty == difficulty
 
   // A fair game comes back whole, and no hole is made up.
   claim if are_allowed(holes, allowance, mine.workings) { result.holes == holes }
   claim every hole in result.holes { holes.has(hole) }
   claim result.ending
-    == if ending is some(dug) and dug.is_allowed(mine.workings, :usual) { ending } else { none }
+    == if ending is some(dug) and dug.is_allowed(mine.workings, difficulty) { ending } else { none }
 
-  var resumed = Expedition(mine, allowance)
+  var resumed = Expedition(mine, allowance, difficulty: difficulty)
   for hole in holes { _ = resumed.drill(hole) }
   if ending is some(dug) { _ = resumed.dig(dug.theory, dug.target) }
   resumed

@@ -32,8 +32,55 @@ test "a tunnel is kept only if the miners would have dug it" {
 
 test "a tunnel that was left out doesn't come back when the theory comes to suit it" {
   var saved = Progress { target: on_the_seam }
-  expect saved.play(dropped(), 2, :revise([], [Step { id: 1, event: truth[0] }]))
+  expect saved.play(dropped(), :wall, :usual, :revise([], [Step { id: 1, event: truth[0] }]))
   expect saved.ending() is none
-  expect saved.play(dropped(), 2, :dig(Ending { theory: truth, target: on_the_seam }))
+  expect saved.play(dropped(), :wall, :usual, :dig(Ending { theory: truth, target: on_the_seam }))
   expect saved.ending() == Ending { theory: truth, target: on_the_seam }
+}
+
+test "the first hole fixes a game, whatever is asked for later" {
+  (first, later) = (each(Difficulty.all), each(Difficulty.all))
+  var saved = Progress {}
+  expect saved.play(dropped(), :wall, first, :drill(from_surface(100)))
+  for x in [150, 250, 300] {
+    _ = saved.play(dropped(), :wall, later, :drill(from_surface(x)))
+  }
+
+  expect saved.difficulty(dropped(), later) == first
+  expect saved.holes.size == if first == :hard { 2 } else { 3 }
+
+  // This is 67 m from the wall.
+  expect saved.play(dropped(), :wall, later, :dig(Ending {
+    theory: [],
+    target: Point { x: 267_00, y: 100_00 },
+  })) == (first == :usual)
+}
+
+test "a tunnel fixes it too, and a theory or a refused move doesn't" {
+  var saved = Progress {}
+  expect saved.play(dropped(), :wall, :hard, :revise([], [Step { id: 1, event: truth[0] }]))
+  expect not saved.play(dropped(), :wall, :hard, :dig(Ending {
+    theory: truth,
+    target: on_the_seam.moved(30_00, 0),
+  }))
+
+  expect saved.fixed_as() is none and saved.difficulty(dropped(), :usual) == :usual
+  expect saved.play(dropped(), :wall, :hard, :dig(Ending { theory: truth, target: on_the_seam }))
+  expect saved.difficulty(dropped(), :usual) == :hard
+}
+
+test "a game from before there were hard ones is usual" {
+  saved = json.decode<Progress>(
+    each(`{"holes":[{"rig":"surface","x":25000,"bearing":0}]}`, `{"target":{"x":26700,"y":10000}}`)
+  )
+  expect saved.difficulty(dropped(), :hard) == :usual
+}
+
+test "a game isn't hard if its seam is beyond 50 m, even if it's saved as hard" {
+  far = mine.survey([:fault(200_00, 0, -51_00)], Hills { summit: 0, knoll: 0 })
+    else panic("it's in reach")
+  var saved = each(Progress {}, Progress { holes: [from_surface(100)], is_hard: true })
+  expect saved.difficulty(far, :hard) == :usual
+  expect saved.play(far, :wall, :hard, :drill(from_surface(250)))
+  expect saved.fixed_as() == Difficulty.usual
 }

@@ -2,6 +2,7 @@
 // rest is worked out from what's saved, so a reload or a second tab sees the same game.
 import router
 import storage
+import ../game/difficulty { Difficulty }
 import ../game/expedition { Ending }
 import ../game/generator
 import ../game/hole { Hole }
@@ -11,6 +12,7 @@ import ../game/theory { Step }
 
 live saved_career = storage.slot("career", Career {})
 live linked = Puzzle.parse(router.query("chapter"), router.query("cliff"))
+live asked: Difficulty = if router.query("hard") == "1" { :hard } else { :usual }
 
 pub live career = @saved_career.value
 pub live current = @linked else @career.puzzle_in(@career.latest)
@@ -26,8 +28,11 @@ live holes = @game.holes
 live ending = @game.ending()
 
 pub live steps = @game.steps
-pub live expedition = resume(@mine, @chapter.holes, @holes, ending: @ending)
-pub live difficulty = @expedition.difficulty
+pub live difficulty = @game.difficulty(@mine, @asked)
+
+pub live expedition =
+  resume(@mine, @difficulty.allowance(@chapter), @holes, ending: @ending, difficulty: @difficulty)
+
 pub live is_over = @expedition.ending is not none
 pub live verdict = @expedition.verdict()
 
@@ -49,8 +54,10 @@ pub fn open_another_cliff() {
 // Every change to a saved game is made here, to the newest copy of it. It's false if that's
 // refused.
 fn play(move: Move) -> Bool {
-  (name, site, allowance) = (@game_name, @mine, @chapter.holes)
-  @saved_games.change(games => games.get_or_insert(name, Progress {}).play(site, allowance, move))
+  (name, site, played, wanted) = (@game_name, @mine, @chapter, @asked)
+  @saved_games.change(
+    games => games.get_or_insert(name, Progress {}).play(site, played, wanted, move)
+  )
 }
 
 pub fn record_hole(hole: Hole) -> Bool { play(:drill(hole)) }

@@ -11,7 +11,10 @@ import ./verdict_panel { VerdictPanel }
 pub view Desk() {
   <aside>
     <hgroup>
-      <p class="eyebrow">"Chapter {session.chapter.number()} · Cliff {session.seed}"</p>
+      <p class="eyebrow">
+        "Chapter {session.chapter.number()} · Cliff {session.seed}"
+        if session.difficulty == :hard { " · Hard" }
+      </p>
       <h2>{session.chapter.title}</h2>
       if session.verdict is none { <p>{session.chapter.story()}</p> }
     </hgroup>

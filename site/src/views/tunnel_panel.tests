@@ -1,6 +1,6 @@
-import test_tabs { TestColor, css, role, wait }
+import test_tabs { BrowserTab, TestColor, css, role, wait }
 import ../helpers {
-  add_fault, color, dig, drag, drill_at, open, point, readings, shows, suggests_seam,
+  add_fault, color, dig, drag, drill_at, hard_wall, open, point, readings, shows, suggests_seam,
 }
 
 with test_tabs
@@ -147,4 +147,84 @@ test "the tunnel waits for Fine-tune, and is dug on its answer" {
   wait(1s)
   dig(tab)
   expect tab.is_visible("Gold, just where you said!")
+}
+
+// How many targets the slider has, and the first and the last of them, which it's left on.
+fn target_range(tab: BrowserTab) -> (Int, Text, Text) {
+  tab.click("3. Tunnel")
+  last = tab.attribute("Target", "max")?.to_int() else panic("it's a slider")
+  tab.type("Target", "0")
+  first = readings(tab)[0]
+  tab.type("Target", "{last}")
+  (last + 1, first, readings(tab)[0])
+}
+
+test "a hard game's targets stop at 50 m, and its stars count" {
+  set_time_limit(120s)
+  tab = open()
+  add_fault(tab, 24, -44)
+  expect target_range(tab) == (86, "19 m west, 44 m down", "66 m east, 44 m down")
+  expect tab.has_text(css(".panel"), "within 80 m")
+  tab.visit(hard_wall)
+  expect target_range(tab) == (43, "19 m west, 44 m down", "23 m east, 44 m down")
+  expect tab.has_text(css(".panel"), "within 50 m")
+  dig(tab)
+  expect tab.count(css(".earned")) == 3
+  tab.click("Chapters")
+  expect tab.texts(role(:menuitem))[0] == "1. The Wall ★★★"
+}
+
+test "a hard game's reach is drawn 50 m from the wall" {
+  tab = open(hard_wall)
+  tab.click("2. Explain")
+  spots = [(211, 147), (211, 150), (211, 153), (211, 180), (211, 50), (211, 47), (211, 20)]
+  before = spots.map(((x, y)) => color(tab, x, y))
+  tab.click("3. Tunnel")
+  for i, (x, y) in spots {
+    expect (color(tab, x, y) != before[i]) == ((y - 100).abs() == 50)
+  }
+}
+
+test "a hard game's tunnel can go just 50 m" {
+  set_time_limit(120s)
+  tab = open(hard_wall)
+  add_fault(tab, 24, -51)
+  tab.click("3. Tunnel")
+  expect tab.has_text(css(".panel"), "Your theory puts no lost seam within 50 m")
+  expect not tab.is_visible("Dig the final tunnel")
+  tab.click("2. Explain")
+  helpers.set_meters(tab, "Slip", -50)
+  expect target_range(tab) == (1, "0 m east, 50 m down", "0 m east, 50 m down")
+  dig(tab)
+  expect tab.is_visible("The tunnel struck the seam.")
+}
+
+test "a guess that's 14 m short misses in a hard game" {
+  set_time_limit(120s)
+  tab = open(hard_wall)
+  add_fault(tab, 24, -30)
+  expect target_range(tab).0 == 54
+  dig(tab)
+  expect tab.is_visible("The tunnel missed the seam.")
+}
+
+const deep_truth = `
+  {"deep 1":{"steps":[
+    {"id":1,"event":{"tilt":-50}},
+    {"id":2,"event":{"fault":[29300,-380,-5000]}},
+    {"id":3,"event":{"erosion":16100}},
+    {"id":4,"event":{"flood":17500}},
+    {"id":5,"event":{"fold":[7100,1300,25800]}},
+    {"id":6,"event":{"fault":[20000,340,4000]}}
+  ]}}
+  `
+
+test "the last chapter's first cliff can be won as a hard game" {
+  set_time_limit(120s)
+  tab = open("/?chapter=deep&cliff=1&hard=1")
+  expect tab.is_visible("5 of 5 boreholes left")
+  tab.store(:local, "games", deep_truth)
+  expect target_range(tab) == (5, "28 m east, 39 m up", "32 m east, 38 m up")
+  dig(tab)
+  expect tab.count(css(".earned")) == 3
 }
