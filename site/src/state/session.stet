@@ -2,6 +2,7 @@
 // rest is worked out from what's saved, so a reload or a second tab sees the same game.
 import router
 import storage
+import widgets/toasts
 import ../game/difficulty { Difficulty }
 import ../game/expedition { Ending }
 import ../game/generator
@@ -36,16 +37,36 @@ pub live expedition =
 pub live is_over = @expedition.ending is not none
 pub live verdict = @expedition.verdict()
 
-// The address always names the cliff, so that it can be shared.
 task keep_place {
   restart on @linked
 
   opened = @current
-  if @linked is none { router.replace(address_of(opened)) }
   @saved_career.change(it => it.visit(opened))
 }
 
-pub fn address_of(wanted: Puzzle) -> Href { "?chapter={wanted.chapter.name}&cliff={wanted.seed}" }
+// The address always names the cliff, and says whether its game is hard, so that it can be shared.
+task keep_address {
+  restart on router.url, @difficulty
+
+  if not @mine.suits(@asked) {
+    toasts.show("This cliff can't be won as a hard game, so it has opened as a usual one.")
+  }
+
+  is_marked_right = if @difficulty == :hard {
+    router.url.ends_with("&hard=1")
+  } else {
+    @asked == :usual
+  }
+
+  if @linked is none or not is_marked_right { router.replace(address_of(@current, @difficulty)) }
+}
+
+pub fn address_of(wanted: Puzzle, played_as: Difficulty = :usual) -> Href {
+  match played_as {
+    :usual => "?chapter={wanted.chapter.name}&cliff={wanted.seed}"
+    :hard => "?chapter={wanted.chapter.name}&cliff={wanted.seed}&hard=1"
+  }
+}
 
 pub fn open_another_cliff() {
   router.push(address_of(Puzzle { chapter: @chapter, seed: Random.below(1_000_000) }))

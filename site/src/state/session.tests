@@ -1,5 +1,5 @@
 import test_tabs { BrowserTab, css, open_blank_tab, role, wait }
-import ../helpers { add, add_fault, dig, drill_at, open, shows, steps }
+import ../helpers { add, add_fault, dig, drill_at, hard_wall, heading, open, shows, steps }
 
 with test_tabs
 
@@ -210,4 +210,113 @@ test "the game can be played when nothing can be saved" {
   add_fault(tab, 24, -44)
   dig(tab)
   expect tab.is_visible("Your theory matched 4 of 4 cores.")
+}
+
+const usual_wall = "/?chapter=wall&cliff=3"
+
+test "a hard game has a hole fewer, in the same rock, and can be reloaded and shared" {
+  set_time_limit(120s)
+  tab = open(hard_wall)
+  expect heading(tab) == "Chapter 1 · Cliff 3 · Hard" and tab.is_visible("2 of 2 boreholes left")
+  for x in [120, 300] { drill_at(tab, x) }
+  for _ in 0..2 {
+    expect tab.is_visible("0 of 2 boreholes left") and not tab.is_visible("Drill here")
+    tab.reload()
+  }
+
+  tab.click("Log of Core B")
+  expect tab.texts(css(".bed"))[6] == "Gold seam 6.0 m thick Depth 150.0 m, height 58.5 m"
+  tab.click("Share")
+  expect (tab.copied() else "").ends_with(hard_wall)
+}
+
+test "a game that was begun as a hard one stays so, and its address is put right" {
+  tab = open(hard_wall)
+  drill_at(tab, 300)
+  for address in [usual_wall, "/", "{usual_wall}&hard=0", "/?hard=1&chapter=wall&cliff=3"] {
+    tab.visit(address)
+    expect tab.address() == hard_wall and tab.is_visible("1 of 2 boreholes left")
+  }
+
+  tab.click("Chapters")
+  tab.click(css("[role=menuitem]", text: "1. The Wall ☆☆☆"))
+  expect tab.address() == hard_wall and heading(tab) == "Chapter 1 · Cliff 3 · Hard"
+}
+
+test "a game that was begun as a usual one stays so, and its address is put right" {
+  tab = open(usual_wall)
+  drill_at(tab, 300)
+  tab.visit(hard_wall)
+  expect tab.address() == usual_wall and tab.is_visible("2 of 3 boreholes left")
+  expect heading(tab) == "Chapter 1 · Cliff 3"
+}
+
+test "a theory fixes nothing, and only hard=1 means hard" {
+  tab = open(hard_wall)
+  add_fault(tab, 24, -44)
+  for value in ["yes", "", "01", "11"] {
+    tab.visit("{usual_wall}&hard={value}")
+    expect heading(tab) == "Chapter 1 · Cliff 3" and tab.is_visible("3 of 3 boreholes left")
+  }
+
+  tab.click("2. Explain")
+  expect steps(tab) == ["1. Fault at 211 m, leans 24° east, east down 44 m"]
+  tab.visit(hard_wall)
+  tab.click("Chapters")
+  tab.click(css("[role=menuitem]", text: "1. The Wall ☆☆☆"))
+  expect tab.address() == usual_wall and tab.is_visible("3 of 3 boreholes left")
+}
+
+test "a cliff whose seam is beyond 50 m opens as a usual game, and says why" {
+  tab = open("/?chapter=wall&cliff=4&hard=1")
+  expect tab.address() == "/?chapter=wall&cliff=4" and tab.is_visible("3 of 3 boreholes left")
+  expect tab.count(css(".toast")) == 1
+    and tab.has_text(css(".toast"), "can't be won as a hard game")
+}
+
+test "the first tab to drill fixes the game in both" {
+  set_time_limit(120s)
+  (usual, hard) = (open(usual_wall), open(hard_wall))
+  expect usual.is_visible("3 of 3 boreholes left") and hard.is_visible("2 of 2 boreholes left")
+  (first, address, left) = each((hard, hard_wall, "1 of 2"), (usual, usual_wall, "2 of 3"))
+  drill_at(first, 300)
+  for tab in [usual, hard] {
+    expect tab.address() == address and tab.is_visible("{left} boreholes left")
+  }
+}
+
+fn hard_game(places: [Int]) -> Text {
+  spent = places.map(x => `{"rig":"surface","x":X,"bearing":0}`.replace("X", "{x * 100}"))
+  `{"holes":[HOLES],"is_hard":true}`.replace("HOLES", spent.join(","))
+}
+
+test "a usual tab that has missed a hard game's last hole can't drill another" {
+  tab = open()
+  saved = miss_save(tab, hard_game([120, 300]))
+  tab.click("Drill here")
+  expect tab.stored(:local, "games") == saved
+  expect tab.is_visible("0 of 2 boreholes left") and tab.address() == hard_wall
+}
+
+test "a usual tab that has missed a hard game's start can't dig beyond 50 m" {
+  tab = open()
+  tab.click("3. Tunnel")
+  tab.type("Target", "60")
+  expect helpers.readings(tab) == ["69 m east, 0 m up"]
+  saved = miss_save(tab, hard_game([120]))
+  tab.click("Dig the final tunnel")
+  tab.click("Dig")
+  expect tab.stored(:local, "games") == saved and tab.has_text(css(".toast"), "too long")
+  expect helpers.readings(tab) == ["50 m east, 0 m up"] and tab.address() == hard_wall
+}
+
+test "going Back to a hard game while the question is open digs nothing" {
+  tab = open(hard_wall)
+  tab.click("Chapters")
+  tab.click(css("[role=menuitem]", text: "1. The Wall ☆☆☆"))
+  tab.click("3. Tunnel")
+  tab.click("Dig the final tunnel")
+  tab.back()
+  wait(1s)
+  expect not tab.is_visible(role(:dialog)) and tab.address() == hard_wall
 }

@@ -56,16 +56,21 @@ pub action dig() {
   }
 
   if not session.record_tunnel(plan) {
-    if not session.is_over {
-      toasts.show("The theory had changed in another tab, so nothing was dug.", kind: :warning)
-    }
-
+    if not session.is_over { toasts.show(refusal(plan), kind: :warning) }
     return
   }
 
   @unveiled = 0.0
   await motion.animate(1800ms, fraction => @dug = fraction)
   await motion.animate(2200ms, fraction => @unveiled = fraction)
+}
+
+fn refusal(plan: Ending) -> Str {
+  if session.workings.can_reach(plan.target, session.difficulty) {
+    "The theory had changed in another tab, so nothing was dug."
+  } else {
+    "The game had become a hard one in another tab. That tunnel is too long, so nothing was dug."
+  }
 }
 
 fn warning() -> Text {
