@@ -50,6 +50,7 @@ test "the help opens by its button or its key" {
   tab.click("How to play")
   expect tab.has_text(role(:dialog), "A core counts as matched at 90%.")
   expect tab.is_visible("Logs and ties") and tab.has_text(role(:dialog), "a tie may cross a fault")
+  expect tab.has_text(role(:dialog), "one borehole fewer, and the final tunnel can go only 50 m")
   tab.click("Back to the mine")
   expect not tab.is_visible(role(:dialog))
   tab.press("?")

@@ -23,7 +23,7 @@ pub live mine = generator.generate(@chapter, @seed)
 pub live workings = @mine.workings
 
 live saved_games = storage.slot("games", Map<Text, Progress>())
-live game_name = "{@chapter.name} {@seed}"
+live game_name = name_of(@current)
 live game = @saved_games.value.get(@game_name) else Progress {}
 live holes = @game.holes
 live ending = @game.ending()
@@ -68,8 +68,22 @@ pub fn address_of(wanted: Puzzle, played_as: Difficulty = :usual) -> Href {
   }
 }
 
-pub fn open_another_cliff() {
-  router.push(address_of(Puzzle { chapter: @chapter, seed: Random.below(1_000_000) }))
+fn name_of(saved: Puzzle) -> Text { "{saved.chapter.name} {saved.seed}" }
+
+// Most cliffs can be played either way, so this seldom draws more than twice.
+pub fn open_another_cliff(wanted: Difficulty) {
+  loop {
+    other = Puzzle { chapter: @chapter, seed: Random.below(1_000_000) }
+    if other != @current and would_open_as(other, wanted) {
+      return router.push(address_of(other, played_as: wanted))
+    }
+  }
+}
+
+fn would_open_as(other: Puzzle, wanted: Difficulty) -> Bool {
+  fixed = @saved_games.value.get(name_of(other))?.fixed_as() else wanted
+  fixed == wanted
+    and (wanted == :usual or generator.generate(other.chapter, other.seed).suits(wanted))
 }
 
 // Every change to a saved game is made here, to the newest copy of it. It's false if that's

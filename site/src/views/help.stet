@@ -2,10 +2,12 @@
 import widgets/dialog
 import widgets/shortcuts { Command }
 import ../game/core { close_enough, percent }
+import ../game/difficulty { Difficulty }
 import ../geology/dial { Kind }
 import ../state/notebook
 import ../state/stage { Stage }
 import ./glyph { Glyph }
+import ./words
 
 type Shortcut = go_to(Stage) | undo | redo | help
 
@@ -38,6 +40,7 @@ pub view Help() {
     <dialog.Dialog class="help" aria-label="How to play" on.close={@is_open = false}>
       <h2 tabindex="-1" autofocus>"How to play"</h2>
       <Instructions/>
+      <HardCliffs/>
       <LogsAndTies/>
       <h3>"What can happen to rock"</h3>
       <p>
@@ -73,6 +76,14 @@ view Instructions() {
       "Dig once, to where your theory puts the seam. There's a star for striking it, one for matching every core, and one for having {percent(close_enough)}% of the cliff right."
     </li>
   </ol>
+}
+
+view HardCliffs() {
+  <h3>"Hard cliffs"</h3>
+  <p>
+    "“Hard cliff” opens another cliff of this chapter as a hard game. You have one borehole fewer, and the final tunnel can go only {words.meters(Difficulty.hard.reach)}, in place of {words.meters(Difficulty.usual.reach)}. "
+    "The lost seam is always that near, and the stars count as usual. Your first borehole or tunnel on a cliff fixes whether its game is hard."
+  </p>
 }
 
 view LogsAndTies() {

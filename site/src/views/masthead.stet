@@ -20,10 +20,19 @@ pub view Masthead() {
       class="ghost"
       aria-label="New cliff"
       data-tip="Another puzzle in this chapter"
-      on.click={session.open_another_cliff()}
+      on.click={session.open_another_cliff(:usual)}
     >
       <Icon name={icons.dices}/>
       <span class="wide-only">"New cliff"</span>
+    </button>
+    <button
+      class="ghost"
+      aria-label="Hard cliff"
+      data-tip="Another, with one borehole fewer and a shorter tunnel"
+      on.click={session.open_another_cliff(:hard)}
+    >
+      <Icon name={icons.flame}/>
+      <span class="wide-only">"Hard cliff"</span>
     </button>
     <button
       class="ghost"

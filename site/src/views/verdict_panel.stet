@@ -32,7 +32,7 @@ pub view VerdictPanel(verdict: Verdict) {
         "Next chapter"
       </a>
     }
-    <button on.click={session.open_another_cliff()}>"Another like this"</button>
+    <button on.click={session.open_another_cliff(session.difficulty)}>"Another like this"</button>
   </div>
   <Slider
     label="Compare"
