@@ -40,9 +40,10 @@ main {
 /* A touch on the cliff can't scroll the page, so the cliff never fills the window. */
 .plate {
   position: relative;
-  width: min(100%, (100dvh - 64px) * 5 / 3);
+  width: min(100%, (100dvh - 80px) * 5 / 3);
   margin-inline: auto;
   border: 2px solid var(--ink);
+  border-top-width: 18px;
   box-shadow: 0 3px 14px #2b211830;
 }
 
@@ -55,16 +56,16 @@ canvas {
   user-select: none;
 }
 
+/* The rig's flag can reach nearly to the top of the sky, so the caption goes in the frame. */
 .caption {
   position: absolute;
-  top: 5px;
+  top: -18px;
   left: 50%;
   translate: -50%;
   margin: 0;
-  padding: 1px 12px;
-  border-radius: 1em;
-  background: #fffaf0c8;
+  color: var(--sheet);
   font-size: 0.8rem;
+  line-height: 18px;
   white-space: nowrap;
   pointer-events: none;
 }
@@ -176,10 +177,8 @@ aside hgroup p { color: var(--faded); }
   main { display: flex; flex-direction: column; }
 }
 
-/* A phone's sky has no room for both the rig and the caption, so that goes in the frame. */
 @media (max-width: 860px), (max-height: 599px) {
-  .plate { width: min(100%, (100dvh - 80px) * 5 / 3); border-top-width: 18px; }
-  .caption { top: -18px; padding: 0; background: none; color: var(--sheet); font-size: 0.62rem; line-height: 18px; }
+  .caption { font-size: 0.62rem; }
 }
 
 @media (max-width: 860px) and (orientation: portrait) {

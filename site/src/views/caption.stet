@@ -1,4 +1,4 @@
-// A line in the sky that names the rock under the pointer.
+// A line above the cliff that names the rock under the pointer.
 import ../art/diggings { core_width }
 import ../game/film { Frame }
 import ../game/log
