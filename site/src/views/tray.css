@@ -1,9 +1,15 @@
 ol, ul { margin: 0; padding: 0; list-style: none; }
 svg { display: block; width: 100%; height: 12px; shape-rendering: crispEdges; }
 
-.legend { display: grid; grid-template-columns: repeat(auto-fit, minmax(55px, 1fr)); row-gap: 4px; }
+.legend { container-type: inline-size; }
+.legend ol { display: grid; grid-template-columns: repeat(var(--columns, 3), 1fr); row-gap: 4px; }
 .legend li { margin: 0; color: var(--faded); font-size: 0.66rem; text-align: center; white-space: nowrap; }
 .legend svg { height: 11px; margin-bottom: 1px; border-block: 1px solid #2b211880; }
+
+/* A rock needs 55 pixels, and these columns share out the fifteen so that none is left alone. */
+@container (min-width: 275px) { .legend ol { --columns: 5; } }
+@container (min-width: 440px) { .legend ol { --columns: 8; } }
+@container (min-width: 825px) { .legend ol { --columns: 15; } }
 
 .tray { display: grid; grid-template-columns: repeat(auto-fill, minmax(160px, 1fr)); gap: 6px; }
 

@@ -12,11 +12,13 @@ import ../state/notebook
 import ./words
 
 pub view Legend() {
-  <ol class="legend" aria-label="The rocks: basalt, and then the beds from youngest to oldest">
-    for rock in Rock.all.reversed() key rock {
-      <li><Strip rocks={[some(rock)]}/>{rock.title}</li>
-    }
-  </ol>
+  <div class="legend">
+    <ol aria-label="The rocks: basalt, and then the beds from youngest to oldest">
+      for rock in Rock.all.reversed() key rock {
+        <li><Strip rocks={[some(rock)]}/>{rock.title}</li>
+      }
+    </ol>
+  </div>
 }
 
 pub view Tray() {

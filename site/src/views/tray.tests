@@ -79,3 +79,15 @@ test "the arrow keys ask what rock is where, as the pointer does" {
   tab.press("tab")
   expect tab.count(css(".marker")) == 0 and tab.has_text(css(".caption"), "Bright rock is real.")
 }
+
+test "no rock is alone on a line of the key, in any window, with a log open or not" {
+  set_time_limit(120s)
+  tab = open()
+  if each(false, true) { tab.click("Log of Shaft") }
+  for width in List.filled_by(30, i => 320 + 40 * i) + [1366, 1920] {
+    tab.resize(width, 768)
+    rocks = tab.bounding_boxes(css(".legend li"))
+    expect rocks.size == 15 and rocks.all(rock => rock.width >= 55.0)
+    expect rocks.all(rock => rocks.count(other => other.y == rock.y) > 1)
+  }
+}
