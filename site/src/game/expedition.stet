@@ -6,7 +6,7 @@ import ./difficulty { Difficulty }
 import ./hole { Hole }
 import ./mine { Mine }
 import ./path
-import ./workings { Workings }
+import ./workings { Workings, is_within }
 
 // The shaft, the old tunnel and the wall are there to read before any hole is drilled.
 pub const given_cores = 3
@@ -185,12 +185,13 @@ pub proof fn the_truth_wins(expedition: Expedition) {
   require expedition.ending is none
 
   spec mine = expedition.mine
-  spec targets = mine.workings.targets(mine.events, expedition.difficulty)
+  spec limit = if expedition.difficulty == :hard { 50_00 } else { 80_00 }
   claim every core in expedition.cores { core.agreement(mine.events) == 100_00 }
-  claim not targets.is_empty()
-  claim if expedition.difficulty == :usual { targets == mine.lost_seam }
-  claim every target in targets {
-    expedition.can_dig(mine.events, target) and mine.strikes(target)
+  claim any target in mine.lost_seam { is_within(limit, mine.workings.face(), target) }
+  claim every target in mine.lost_seam {
+    mine.strikes(target)
+      and expedition.can_dig(mine.events, target)
+        == (expedition.difficulty == :usual or is_within(50_00, mine.workings.face(), target))
   }
 }
 

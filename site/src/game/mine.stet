@@ -49,10 +49,9 @@ pub proof fn lost_seam_is_new_seam(mine: Mine, theory: [Event], at: Point) {
 // Whether the real history gives such a game's tunnel somewhere to go. In about one mine in seven,
 // the lost seam is too far for a hard one.
 pub fn Mine.suits(self, difficulty: Difficulty) -> Bool {
-  claim result == not @workings.targets(@events, difficulty).is_empty()
-  claim if difficulty == :usual { result }
+  claim result == any at in @lost_seam { @workings.can_reach(at, difficulty) }
 
-  @lost_seam.any(at => @workings.can_reach(at, difficulty))
+  difficulty == :usual or @lost_seam.any(at => @workings.can_reach(at, difficulty))
 }
 
 // Whether this spot has the gold that the miners are after. Their own seam can taper on well past

@@ -91,6 +91,7 @@ pub fn Progress.play(
   }
 
   var played = @resumed(mine, chapter, asked)
+  prove if move is :drill(hole) { played.can_drill(hole) == before.can_drill(hole) }
   is_allowed = match move {
     :drill(hole) => played.drill(hole)
     :revise(seen, _) => played.ending is none and seen == @steps
@@ -108,6 +109,9 @@ pub fn Progress.play(
 }
 
 fn Progress.resumed(self, mine: Mine, chapter: Chapter, asked: Difficulty) -> Expedition {
+  claim identical(result.mine, mine) and result.difficulty == @difficulty(mine, asked)
+  claim result.allowance == chapter.holes - (if result.difficulty == :hard { 1 } else { 0 })
+
   difficulty = @difficulty(mine, asked)
   resume(mine, difficulty.allowance(chapter), @holes, ending: @ending(), difficulty: difficulty)
 }

@@ -57,6 +57,8 @@ pub fn Workings.targets(self, theory: [Event], difficulty: Difficulty) -> List<P
     @can_reach(target, difficulty) and @is_lost_seam(theory, target)
   }
 
+  claim every at in @lost_seam(theory) { result.has(at) == @can_reach(at, difficulty) }
+
   @lost_seam(theory).filter(at => @can_reach(at, difficulty))
 }
 
