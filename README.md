@@ -37,10 +37,11 @@ what comes back.
 | **Every core is cut from the same history.** | Every sample of every core is the rock that the mine's history leaves at that spot, and each hole has a core from its collar to its tip. Drilling and digging change neither the history nor the earlier cores. Each pixel of a history's picture has the color of the rock that the whole history leaves there, or that color in shade. | Where a hole's collar and tip are, and where the three given cores run. That each rock has its own color, and that the canvas and the tray put the right pictures in the right places. |
 | **Crossing boreholes agree.** | Two cores show the same rock in any half-meter cell that they share. A borehole is an unbroken chain of cells with no diagonal steps, and the straight line between its end cells touches every one. | That two chains which cross do share a cell, and that on the canvas neither core covers the other. |
 | **Events apply in order, and only to rock that exists.** | Each event acts on just what the ones before it left. Tilts, folds and faults move rock without losing or making any. A fault moves only its east side, up or down by just its slip, and no tilt or plane goes the wrong way. Erosion takes just what's above its surface. A flood fills just the open space, with pebbles below its level and chalk above. A dike replaces just the rock within 5 m east or west of its plane. Nothing makes gold. | How steep an angle is, the shapes of folds and worn ground, and the old beds' heights. That the words and the knobs agree with the rock, and that the list on the page is the order that's used. |
-| **The lost seam is within reach.** | In every mine, the old tunnel is in the seam and ends at other stone, and there's lost seam underground within 80 m of that wall. The miners will dig to it on the real history, and that tunnel strikes. | That the generator finds such a history. It checks each one that it invents as the page runs, and would panic after 10,000 failures. Also that the player's dials can be set to it, and that the page offers all the spots that the miners would dig to. |
+| **The lost seam is within reach.** | In every mine, the old tunnel is in the seam and ends at other stone, and there's lost seam underground within 80 m of that wall. In a hard game there's some within 50 m. The miners will dig to it on the real history, and that tunnel strikes. | That the generator finds such a history. It checks each one that it invents as the page runs, and would panic after 10,000 failures. Also that the player's dials can be set to it, and that the page offers all the spots that the miners would dig to. |
 | **Every event leaves a trace.** | A cliff follows one of its chapter's plots, and without any one of its events, under 98% of it would be right. The generator checks the second on every call. | How the share of the cliff that's right is measured, which is by a sample every 3 m. |
 | **The stars are earned.** | A tunnel strikes if, and only if, there's gold that counts on its way or within 3 m of its end, looking every half meter. Only real lost seam counts, and every target on the real history does. The second star takes 90% of the samples in every core, and the third a score of 90% for the cliff. All are judged on the theory and the tunnel as they were dug, and digging to any target on the real history earns all three. Awarding stars never lowers a chapter's best. | Which other lost seam counts: that the tail of the miners' own doesn't, and that the rest does. That score's measure, as above. Only its range is proved, and that the real history gets 100%. |
 | **A few holes, and one tunnel.** | An expedition never has more holes than it's allowed, or two along the same route. A move on a saved game is made if, and only if, that save allows it. A theory is changed or dug on only by a move that names it as it's saved, and after the tunnel nothing changes the holes, the theory or the tunnel. A fair save comes back with just its own holes and tunnel. | That the page saves only by such moves, and names the theory that it was showing, across reloads and tabs, even in a tab that has missed another's save. That it asks before it digs. |
+| **A hard game keeps its limits.** | After any move, a game that's saved as hard has fewer holes than its chapter's usual, and no tunnel over 50 m, whichever kind the move asked for. It's allowed just one hole fewer. A hole or a tunnel fixes a game as the kind that it was played as, and a theory alone doesn't. A game is hard if, and only if, it's fixed as hard or else asked for as hard, and its real history has a target within 50 m. | That the address asks for the right kind and is put right, which cliffs the buttons pick, the ring and the words, and that old saves are usual. That the rock is the same, though the generator is never told the kind of game. |
 | **A seed always means the same cliff.** | Nothing. | 61 cliffs in each chapter, with three cores from each, match a record in game/seeds.tests. A finished game, written out as it's saved, keeps its stars. |
 | **Fine-tune never fits the cores worse.** | It never lowers the fit, and keeps the events' kinds and order. If every core matched, they all still do. | That it helps, that it's offered from 70%, that the tunnel waits for it, and that the fit is the cores' average. It sees only the cores, so it may get less of the cliff right. |
 | **A log's rows cover its core, and keep all its gold.** | The rows run from the first sample to the last with no gap or overlap, in samples or in depth. Each begins and ends in its own rock, which isn't the next row's, and every sample of gold is in a row of gold. | That just the flickers are merged, how depth is measured, and how the figures are rounded. |
@@ -48,8 +49,8 @@ what comes back.
 | **Ties join like contacts.** | Each tie joins two ordinary contacts of the same rocks, one from each core, and every such pair has a tie. | That no pair has two, and a tie's figures and its line. |
 | **Reading a log tells no secrets, and changes nothing.** | Opening, tying and closing never touch what's saved. Rows, contacts and ties are worked out by functions that are given only cores and a theory. | That the page gives those the player's theory, that its controls change nothing else, and that a log gets no further than the bit has. |
 
-The notes on missing and repeated beds, the places of the cores' letters, the caption, the replay
-and all the controls are only tested.
+The notes on missing and repeated beds, the places of the cores' letters, the caption, the key, the
+replay and all the controls are only tested.
 
 ## Hard games
 
@@ -141,6 +142,8 @@ These must always hold:
 - **Games are saved together,** as one value, and a browser has no lock on that. So if two tabs save
   within about 5 ms, one move is lost, even if they're on different cliffs. And if one game is
   damaged, they all start afresh.
+- **A tab from before there were hard games doesn't know of them.** If one is still open and saves a
+  move, every saved game becomes a usual one.
 - **The star for the cores needs no borehole.** With none drilled, the three given cores earn it.
 - **A core that ends while flickering at the seam can call a bed repeated.** Gold is never merged
   away, so the shale or limestone on each side of a flicker of it counts twice.
