@@ -28,26 +28,34 @@ It's written in Stet, whose pages are experimental. It has been tried only in Ch
 
 ## The rules that it keeps
 
-The proofs cover every call that returns. They don't show that nothing panics. They stop at the
-page's state and views, so it's only tested that those pass the rules the right things, and show
-what comes back.
+A *history* is a list of events: the cliff's real one, or your theory. *Lost seam* is gold that's
+more than 8 m above, below or beyond the old tunnel. A *target* is a spot that the page offers for
+the final tunnel, along the middle of a history's lost seam.
+
+Three gaps are shared by all the rules:
+
+- The proofs are of the rules' own functions. It's only tested that the page gives those the right
+  things, and shows what comes back.
+- They take the saved game as they find it. It's only tested that games last across reloads and
+  tabs, and [Limits](#limits) has the cases where they don't.
+- They don't show that nothing panics.
 
 | Rule | Proved | Only tested |
 |-|-|-|
 | **Every core is cut from the same history.** | Every sample of every core is the rock that the mine's history leaves at that spot, and each hole has a core from its collar to its tip. Drilling and digging change neither the history nor the earlier cores. Each pixel of a history's picture has the color of the rock that the whole history leaves there, or that color in shade. | Where a hole's collar and tip are, and where the three given cores run. That each rock has its own color, and that the canvas and the tray put the right pictures in the right places. |
 | **Crossing boreholes agree.** | Two cores show the same rock in any half-meter cell that they share. A borehole is an unbroken chain of cells with no diagonal steps, and the straight line between its end cells touches every one. | That two chains which cross do share a cell, and that on the canvas neither core covers the other. |
 | **Events apply in order, and only to rock that exists.** | Each event acts on just what the ones before it left. Tilts, folds and faults move rock without losing or making any. A fault moves only its east side, up or down by just its slip, and no tilt or plane goes the wrong way. Erosion takes just what's above its surface. A flood fills just the open space, with pebbles below its level and chalk above. A dike replaces just the rock within 5 m east or west of its plane. Nothing makes gold. | How steep an angle is, the shapes of folds and worn ground, and the old beds' heights. That the words and the knobs agree with the rock, and that the list on the page is the order that's used. |
-| **The lost seam is within reach.** | In every mine, the old tunnel is in the seam and ends at other stone, and there's lost seam underground within 80 m of that wall. In a hard game there's some within 50 m. The miners will dig to it on the real history, and that tunnel strikes. | That the generator finds such a history. It checks each one that it invents as the page runs, and would panic after 10,000 failures. Also that the player's dials can be set to it, and that the page offers all the spots that the miners would dig to. |
-| **Every event leaves a trace.** | A cliff follows one of its chapter's plots, and without any one of its events, under 98% of it would be right. The generator checks the second on every call. | How the share of the cliff that's right is measured, which is by a sample every 3 m. |
-| **The stars are earned.** | A tunnel strikes if, and only if, there's gold that counts on its way or within 3 m of its end, looking every half meter. Only real lost seam counts, and every target on the real history does. The second star takes 90% of the samples in every core, and the third a score of 90% for the cliff. All are judged on the theory and the tunnel as they were dug, and digging to any target on the real history earns all three. Awarding stars never lowers a chapter's best. | Which other lost seam counts: that the tail of the miners' own doesn't, and that the rest does. That score's measure, as above. Only its range is proved, and that the real history gets 100%. |
-| **A few holes, and one tunnel.** | An expedition never has more holes than it's allowed, or two along the same route. A move on a saved game is made if, and only if, that save allows it. A theory is changed or dug on only by a move that names it as it's saved, and after the tunnel nothing changes the holes, the theory or the tunnel. A fair save comes back with just its own holes and tunnel. | That the page saves only by such moves, and names the theory that it was showing, across reloads and tabs, even in a tab that has missed another's save. That it asks before it digs. |
-| **A hard game keeps its limits.** | After any move, a game that's saved as hard has fewer holes than its chapter's usual, and no tunnel over 50 m, whichever kind the move asked for. It's allowed just one hole fewer. A hole or a tunnel fixes a game as the kind that it was played as, and a theory alone doesn't. A game is hard if, and only if, it's fixed as hard or else asked for as hard, and its real history has a target within 50 m. | That the address asks for the right kind and is put right, which cliffs the buttons pick, the ring and the words, and that old saves are usual. That the rock is the same, though the generator is never told the kind of game. |
+| **The lost seam is within reach.** | The old tunnel is in the seam, and ends at a wall of other stone. The real history has a target underground within 80 m of that wall, or 50 m in a hard game, and a tunnel to it strikes. | That the generator finds such a history. It checks each one that it invents as the page runs, and would panic after 10,000 failures. That your sliders can be set to the real history, and that the targets cover the whole middle of the seam within reach. |
+| **Every event leaves a trace.** | A cliff's events come in one of its chapter's orders. Leave any one out, and under 98% of the cliff is right, which the generator checks for every cliff. | How the share of the cliff that's right is measured, which is by a sample every 3 m. |
+| **The stars are earned.** | A tunnel strikes, for the first star, just when it meets gold that counts on its way or within 3 m of its end, looking every half meter. Only real lost seam can count. The second star takes 90% of the samples in every core, and the third 90% of the cliff. All are judged on the theory that you dug on. With the real history as your theory, any target earns all three. A worse game never lowers a chapter's best. | That the tail of the miners' own seam doesn't count, and that the rest of the lost seam does. How much of the cliff a wrong theory has right. |
+| **A few holes, and one tunnel.** | A game never has more holes than it's allowed, or two along the same route. A move is made if, and only if, the saved game allows it. An edit or a tunnel is refused if the saved theory isn't the one that it was planned on. After the tunnel, nothing changes the holes, the theory or the tunnel. A save that keeps these rules comes back with the same holes and tunnel. | How many holes each chapter allows. That the page saves only by such moves, and asks before it digs. |
+| **A hard game keeps its limits.** | A hard game is allowed just one hole fewer than usual, and no move gives it more, or a tunnel over 50 m. The first hole or tunnel fixes whether a game is hard, and a theory doesn't. Until then, it's whichever was asked for. But a cliff whose real history has no target within 50 m is never hard. | That the address asks for the right kind and is put right, which cliffs the buttons pick, the ring and the words, and that old saves are usual. That the rock is the same, though the generator is never told the kind of game. |
 | **A seed always means the same cliff.** | Nothing. | 61 cliffs in each chapter, with three cores from each, match a record in game/seeds.tests. A finished game, written out as it's saved, keeps its stars. |
 | **Fine-tune never fits the cores worse.** | It never lowers the fit, and keeps the events' kinds and order. If every core matched, they all still do. | That it helps, that it's offered from 70%, that the tunnel waits for it, and that the fit is the cores' average. It sees only the cores, so it may get less of the cliff right. |
 | **A log's rows cover its core, and keep all its gold.** | The rows run from the first sample to the last with no gap or overlap, in samples or in depth. Each begins and ends in its own rock, which isn't the next row's, and every sample of gold is in a row of gold. | That just the flickers are merged, how depth is measured, and how the figures are rounded. |
-| **A log's contacts are true.** | At each contact, the core goes from the one rock to the other. Take an unbroken chain of cells, as every borehole is. The history that it's cut from agrees at every contact. If that history follows a chapter's plot, a "Fault" in the cliff has a fault that slipped between its two samples. The search above and below finds the nearest place where a theory has the rocks meet, the higher of two as near, and finds none only if there's none, looking every half meter. | That no contact is left out, and which mark each gets. That a theory agrees only within 1 m. That the three given cores keep these rules too. |
+| **A log's contacts are true.** | At each contact, the core goes from the one rock to the other. In a borehole's log, the real history agrees at every contact, and "Fault" always marks a real fault. The search straight above and below finds the nearest place, if any, where your theory has the rocks meet. It looks every half meter, and takes the higher of two as near. | That no contact is left out, and which mark each gets. That a theory agrees only within 1 m, and that otherwise the log gives what the search found. That the three given cores keep a borehole's rules too. |
 | **Ties join like contacts.** | Each tie joins two ordinary contacts of the same rocks, one from each core, and every such pair has a tie. | That no pair has two, and a tie's figures and its line. |
-| **Reading a log tells no secrets, and changes nothing.** | Opening, tying and closing never touch what's saved. Rows, contacts and ties are worked out by functions that are given only cores and a theory. | That the page gives those the player's theory, that its controls change nothing else, and that a log gets no further than the bit has. |
+| **Reading a log tells no secrets, and changes nothing.** | Opening, tying and closing never touch what's saved. | That a log tells no secrets, though it's worked out from only the cores and a theory. That its controls change nothing else, and that it gets no further than the bit has. |
 
 The notes on missing and repeated beds, the places of the cores' letters, the caption, the key, the
 replay and all the controls are only tested.
@@ -151,10 +159,11 @@ These must always hold:
 ## The code
 
 In site/src, `geology/` works out the rock, and `game/` has the mine, the cores and the scoring.
-Those two have no vars or views, and hold all the claims but the picture's, in art/raster.stet.
-`art/` paints, `state/` has the vars and what's saved, and `views/` has the markup. A saved game
-names its cliff by a seed, so a change to the generator, the rock or the holes changes what's under
-people's saved games and links. game/seeds.tests is there to fail when that happens.
+Those two have no vars or views, and hold all the claims but those in art/raster.stet and
+state/logbook.stet. `art/` paints, `state/` has the vars and what's saved, and `views/` has the
+markup. A saved game names its cliff by a seed, so a change to the generator, the rock or the holes
+changes what's under people's saved games and links. game/seeds.tests is there to fail when that
+happens.
 
 It uses Stet's look, icons, tabs, menus, dialog, toasts, tooltips, shortcuts, extra/sortable and
 extra/undo. It leaves extra/zoomable, because a drag on the cliff aims the rig or moves a knob, and
