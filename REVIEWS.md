@@ -55,3 +55,67 @@ I saw each of these. All but the first and the last are gaps that README.md alre
 - By calling the rules: 6,000 cliffs were all generated, and the real history agreed at every
   ordinary contact of their given cores. In 3,000 more, no lost seam over 20 m from the wall was
   denied a strike, looking every 2 m. I looked for false repeats in over 1.5 million holes.
+
+## 2027-01-09, a second look, of cc776e4
+
+Three small bugs, all in how the page shows things. I found no lost work and no panic. The bug
+above is still there, since no code has changed. Phones were Chromium's, emulated with touch.
+
+### Bugs
+
+**1. On a phone, the verdict and the stars come up behind the cliff.**
+
+- Input: at 360 by 640, open `?chapter=wall&cliff=3`, and scroll only as far as each button needs.
+  Press "Drill here", "Explain the cores" and "Fault". Set it to lean 24° east, with the east down
+  44 m. Press "Plan the tunnel", "Dig the final tunnel" and "Dig".
+- Right answer: "Gold, just where you said!" and three stars are in sight. They're the result of the
+  game, and the page moves the focus to that heading.
+- What it did: the cliff covers the top 222 pixels, and the heading and the stars are at 59 to 173.
+  The first thing that can be read below it is "Compare", and the player has to think of scrolling
+  up. With all three holes drilled, it's the same at 375 by 553 and 390 by 664, but not at 360 by
+  740 or 412 by 780.
+- The cliff hides the keyboard's focus too. In a window of 683 by 768, with no log open, tab to the
+  Wall's core and then Shift+Tab back to "1. Drill". That has the focus, wholly behind the cliff.
+
+**2. A core that's all basalt is spoken as "Wall has", and nothing more.**
+
+- Input: open `?chapter=dike&cliff=8`, and look at the accessible name of the Wall's strips in the
+  tray.
+- Right answer: a whole sentence, such as "Wall has basalt". The spoken list follows the log, says
+  README.md, and this log has 9.5 m of basalt.
+- What it did: the name is "Wall has ". The Wall has no beds in 42 of 1,000 cliffs in chapter 5, and
+  19 of 1,000 in chapter 6.
+
+**3. On a small phone on its side, an open log pushes "Fault" and "Dike" partly off the screen.**
+
+- Input: at 667 by 375, open `?chapter=wall&cliff=7`, open the Shaft's log, and go to "2. Explain".
+- Right answer: the six buttons fit their panel, with no sideways scrolling, as with the log closed.
+- What it did: those two spill out of it, and their words are cut off. The page is 680 pixels wide,
+  and scrolls sideways. It's 13 pixels too wide at 568 by 320 and 740 by 360 too, and fits at 780.
+
+### For the owner to decide
+
+Both follow README.md's rules.
+
+1. **A tunnel can end in gold, and be told "Nothing but bare rock".** At `?chapter=dike&cliff=8`, add
+   an upright fault at 236 m with the east up 9 m, and dig to "13 m east, 3 m down". The tunnel goes
+   through the dike to a sliver of seam. The cliff says "No gold", and pointing there says "This is
+   gold seam, as your theory says." It's lost seam, and cut off from the miners' own, but no fault
+   carried it away. So "the rest of the lost seam" doesn't always count, as README.md's table has it.
+   Of each chapter's first 400 cliffs, four in chapter 5 and nine in chapter 3 have a few spots of
+   lost seam that don't strike.
+2. **An empty theory strikes in a quarter of the cliffs of chapters 2 and 4,** which adds to case 6
+   above. By calling the rules, its farthest target struck in 248 and 264 of the first 1,000.
+
+### What I tried
+
+- The site that `stet release` builds, served from a subfolder, with a real mouse, keys and touch:
+  dark mode, each Wasm file and the worker failing to load, Back in the middle of a slide, undo in
+  the middle of reordering, Enter held on "Dig the final tunnel", and whether a double click could
+  dig or spend a hole.
+- 22 theories of eight events at the ends of their sliders, with knobs dragged off the cliff. A
+  replay in chapter 6, and another cliff opened in the middle of one.
+- Thirteen windows with eight events and eight cores, with a log open and closed, for sideways
+  scrolling and hidden focus.
+- By calling the rules: each chapter's last 1,000 seeds all generate. The tests of game/, geology/
+  and art/ pass as JavaScript too, so the page's cliffs match the record of seeds.
