@@ -2,12 +2,22 @@
 //
 // Most tests use the first chapter's first cliff. Its one fault crosses the seam at 211 m, leans
 // 24° east, and has dropped the east side by 44 m. So the lost seam is 56 m up, east of 191 m.
-import test_tabs { BrowserTab, TestColor, css, open_tab, wait }
+import test_tabs { BrowserTab, TestColor, css, open_blank_tab, open_tab, wait }
 import ./art/pigment
 import ./geology/rock { Rock }
 
 pub fn open(address: Str = "/") -> BrowserTab {
   tab = open_tab(address)
+  tab.set_frame_rate(5)
+  wait(500ms)
+  tab
+}
+
+pub fn open_on_phone(width: Int, height: Int, address: Str = "/") -> BrowserTab {
+  tab = open_blank_tab()
+  tab.add_touch_screen()
+  tab.resize(width, height)
+  tab.visit(address)
   tab.set_frame_rate(5)
   wait(500ms)
   tab
