@@ -1,6 +1,6 @@
 // The verdict and the focus are in the window, and aren't behind the cliff.
 import test_tabs { BrowserTab, css, wait }
-import ../helpers { drill_at, open, open_on_phone, set_meters }
+import ../helpers { add, add_fault, dig, drill_at, open, open_on_phone, set_meters }
 
 with test_tabs
 
@@ -36,6 +36,7 @@ test "on a phone, the verdict and the stars come up below the cliff" {
   tab.type("Lean", "240")
   set_meters(tab, "Slip", -44)
   tab.tap("Plan the tunnel")
+  wait(1s)
   if each(false, true) { scroll_up_to_cliff(tab, "Dig the final tunnel") }
   tab.tap("Dig the final tunnel")
   tab.tap("Dig")
@@ -54,4 +55,124 @@ test "in a tall, narrow window, Shift+Tab doesn't take the focus behind the clif
       expect is_in_sight(tab, 768, ":focus")
     }
   }
+}
+
+// Phones both ways round, and windows on each side of the style sheet's limits.
+const windows: List<(Int, Int)> = [
+  (320, 320), (320, 420), (320, 568), (420, 420), (360, 640), (683, 768), (860, 860), (480, 320),
+  (667, 375), (932, 430), (861, 600), (1366, 768),
+]
+
+test "in any window, the verdict comes up in sight, however the page was scrolled" {
+  set_time_limit(120s)
+  (width, height) = each(windows)
+  (scroll, has_log) = each((0.0, false), (5000.0, false), (5000.0, true))
+  tab = open_on_phone(width, height)
+
+  // A wrong theory has the longest verdict.
+  add_fault(tab, 0, -20)
+  if has_log { tab.click("Log of Shaft") }
+  for target in ["3. Tunnel", "Dig the final tunnel", "Dig"] { tab.click(target) }
+  tab.scroll_by(css("aside"), 0.0, -5000.0)
+  tab.scroll_by(css("h1"), 0.0, scroll)
+  wait(5s)
+  expect is_in_sight(tab, height, ".outcome, .stars li")
+  if width < height { expect is_in_window(tab, height, ".plate") }
+}
+
+test "it's in sight after a reload or Back too, wherever the page was left" {
+  set_time_limit(120s)
+  (width, height, scroll) = each((360, 640, 5000.0), (667, 375, -5000.0))
+  tab = open_on_phone(width, height)
+  dig(tab)
+  tab.scroll_by(css("aside"), 0.0, scroll)
+  tab.reload()
+  wait(1s)
+  expect is_in_sight(tab, height, ".outcome, .stars li")
+  scroll_up_to_cliff(tab, "Another like this")
+  tab.click("Another like this")
+  wait(1s)
+  tab.back()
+  wait(1s)
+  expect is_in_sight(tab, height, ".outcome, .stars li")
+}
+
+// A control has to be wholly in sight. A panel or a list may be too tall for that, and then it has
+// to fill most of the room below the cliff.
+fn expect_focus_in_sight(tab: BrowserTab, height: Int) {
+  if tab.count(css(":focus:not(canvas, .game)")) == 0 or is_in_sight(tab, height, ":focus") {
+    return
+  }
+
+  (box, cliff) = (tab.bounding_box(css(":focus")), tab.bounding_box(css(".plate")))
+  room = F64(height) - (cliff.y + cliff.height)
+  expect tab.count(css("div:focus")) == 1 and box.height > room - 20.0
+  expect box.y < F64(height) - room + 20.0 and box.y + box.height > F64(height) - 20.0
+}
+
+// The floods have nothing to fill, so this theory is right.
+fn open_with_long_theory(width: Int, height: Int) -> BrowserTab {
+  tab = open_on_phone(width, height)
+  drill_at(tab, 300)
+  for _ in 0..5 { add(tab, "Flood") }
+  add_fault(tab, 24, -44)
+  tab
+}
+
+test "at every stage, each control that Tab or Shift+Tab comes to is in sight" {
+  set_time_limit(120s)
+  (width, height) = each((320, 568), (683, 768))
+  tab = open_with_long_theory(width, height)
+  if each(false, true) { tab.click("Log of Core A") }
+  for stage in ["1. Drill", "2. Explain", "3. Tunnel", ""] {
+    if stage == "" { dig(tab) } else { tab.click(stage) }
+    tab.focus("Chapters")
+    for (key, goal) in [("tab", "Log of Core A"), ("shift+tab", "Chapters")] {
+      while not tab.is_focused(goal) {
+        tab.press(key)
+        expect_focus_in_sight(tab, height)
+      }
+    }
+  }
+}
+
+test "whatever has the focus after a press is in sight, though the press moved things" {
+  set_time_limit(120s)
+  (width, height) = each((320, 568), (360, 640), (683, 768))
+  is_by_key = each(false, true)
+  tab = open_on_phone(width, height)
+  for target in [
+    "Drill here", "Tunnel, 60 m", "Drill here", "Log of Core A", "Close the log", "Log of Shaft",
+    "Log of Shaft", "Surface, 180 m", "Drill here", "Explain the cores", "Add Fault", "Add Fold",
+    "Add Tilt", "Add Dike", "Add Flood", "Add Erosion", "Add Fault", "Adjust 1. Fault",
+    "Adjust 7. Fault", "Remove 7. Fault", "Undo", "Redo", "Remove 6. Erosion", "Remove 1. Fault",
+    "3. Tunnel", "1. Drill", "Explain the cores",
+  ] {
+    scroll_up_to_cliff(tab, target)
+    if is_by_key { tab.press_in(target, "enter") } else { tab.tap(target) }
+    wait(1500ms)
+    expect_focus_in_sight(tab, height)
+  }
+}
+
+test "the focus stays in sight as an event is moved, and as the tunnel is planned and put off" {
+  set_time_limit(120s)
+  tab = open_with_long_theory(360, 640)
+  tab.focus("Move Fault")
+  for key in ["space", "up", "up", "up", "up", "space"] {
+    tab.press(key)
+    wait(500ms)
+    expect_focus_in_sight(tab, 640)
+  }
+
+  for target in ["Plan the tunnel", "Dig the final tunnel"] {
+    expect_focus_in_sight(tab, 640)
+    scroll_up_to_cliff(tab, target)
+    tab.tap(target)
+    wait(1s)
+  }
+
+  tab.tap("Not yet")
+  wait(500ms)
+  expect tab.is_focused("Dig the final tunnel") and is_in_sight(tab, 640, ":focus")
 }
