@@ -125,6 +125,22 @@ These must always hold:
   real fault, and the real history agrees at every ordinary contact.
 - Reading logs changes no hole, theory, score or save.
 
+## Small screens
+
+- When the verdict appears, its heading and all three stars are in sight, however the page was
+  scrolled. That's so after a reload or Back too.
+- The cliff never hides what has just taken the focus. On an upright phone, it stays in sight.
+
+Where the rules left a choice:
+
+- Adding an event scrolls to its sliders. If that hides its button, the first one takes the focus.
+- In an upright window under 420 pixels high, the cliff scrolls away, to leave room for the verdict.
+
+This must always hold:
+
+- On a small screen the player can see the verdict, the focused control and the cliff's labels, and
+  never has to scroll sideways.
+
 ## What I decided
 
 - The old beds are the same in every cliff, and today's hills are carved last. Neither is a guess.

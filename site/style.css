@@ -141,6 +141,7 @@ aside hgroup p { color: var(--faded); }
 .fit { flex: 1; gap: 3px; margin: 0 10px 0 0; font-size: 0.8rem; }
 .fit progress { width: 100%; }
 
+.verdict { display: grid; gap: 12px; }
 .outcome { outline: none; font-family: var(--font-heading); font-size: 1.25rem; }
 .stars, .story ol { display: grid; gap: 4px; margin: 0; padding: 0; list-style: none; }
 .stars li, .story li { display: flex; align-items: center; gap: 8px; margin: 0; }
@@ -181,13 +182,14 @@ aside hgroup p { color: var(--faded); }
   .caption { font-size: 0.62rem; }
 }
 
-@media (max-width: 860px) and (orientation: portrait) {
+/* Whatever is scrolled into view stops below it. A squat window has too little room there for the verdict. */
+@media (max-width: 860px) and (orientation: portrait) and (min-height: 420px) {
   .plate { position: sticky; top: 0; z-index: 2; }
+  html { scroll-padding-top: calc(60vw + 16px); }
 }
 
 /* However far an open log is scrolled, the cliff stays in sight. On a phone, it goes under the cliff. */
 @media (max-width: 860px) and (orientation: portrait) {
-  html:has(.log) { scroll-padding-top: calc(60vw + 16px); }
   .log { max-height: calc(100dvh - 60vw - 24px); }
 }
 

@@ -7,6 +7,7 @@ import ./views/desk { Desk }
 import ./views/help { Help }
 import ./views/log_sheet { LogSheet }
 import ./views/masthead { Masthead }
+import ./views/sight
 import ./views/tray { Legend, Tray }
 
 const config = site.Config { base: "./", wasm: ["site/src/art/raster", "site/src/game/tuner"] }
@@ -14,7 +15,7 @@ const config = site.Config { base: "./", wasm: ["site/src/art/raster", "site/src
 view Page() {
   <div class="game" on.keydown={help.hear(event)}>
     <Masthead/>
-    <main>
+    <main on.mount={sight.watch_focus()}>
       <div class="plate"><Cliff/></div>
       <Desk/>
       <div class="evidence"><LogSheet/><Legend/><Tray/></div>

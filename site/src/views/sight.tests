@@ -176,3 +176,11 @@ test "the focus stays in sight as an event is moved, and as the tunnel is planne
   wait(500ms)
   expect tab.is_focused("Dig the final tunnel") and is_in_sight(tab, 640, ":focus")
 }
+
+test "a new event's sliders are shown, and on a small screen they take the focus from a hidden button" {
+  set_time_limit(120s)
+  (width, height, focused) = each((360, 640, "Angle"), (667, 375, "Angle"), (1366, 768, "Add Tilt"))
+  tab = open_with_long_theory(width, height)
+  tab.press_in("Add Tilt", "enter")
+  expect is_in_sight(tab, height, ".dials") and tab.is_focused(focused)
+}

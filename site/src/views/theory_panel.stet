@@ -11,6 +11,7 @@ import ../state/stage
 import ../state/tuning
 import ./details { Details }
 import ./glyph { Glyph }
+import ./sight
 import ./slider { Slider }
 import ./words
 
@@ -23,7 +24,7 @@ pub view TheoryPanel() {
         disabled={not notebook.has_room}
         on.click={
           notebook.add(kind)
-          Window.scroll_into_view("dials")
+          sight.show_controls("#dials")
         }
       >
         <Glyph kind={kind}/>

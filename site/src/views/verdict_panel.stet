@@ -1,3 +1,4 @@
+import browser
 import icons { Icon }
 import ../game/core { close_enough, percent }
 import ../game/expedition { Verdict }
@@ -13,19 +14,33 @@ import ./glyph { Glyph }
 import ./slider { Slider }
 
 pub view VerdictPanel(verdict: Verdict) {
-  <h3 class="outcome" tabindex="-1" autofocus>{headline(verdict)}</h3>
-  <ul class="stars">
-    <Star is_earned={verdict.has_struck}>
-      if verdict.has_struck { "The tunnel struck the seam." } else { "The tunnel missed the seam." }
-    </Star>
-    <Star is_earned={verdict.explains_cores()}>
-      "Your theory matched {verdict.cores_matched} of {verdict.core_count} cores."
-    </Star>
-    <Star is_earned={verdict.explains_cliff()}>
-      "It had {percent(verdict.likeness)}% of the cliff right"
-      if verdict.explains_cliff() { "." } else { ", and needed {percent(close_enough)}%." }
-    </Star>
-  </ul>
+  // After a reload or Back, the page is first scrolled to where it was left.
+  task come_into_sight {
+    restart on session.current
+
+    _ = await Window.next_frame()
+    document.element("div.verdict").scroll_into_view(block: :nearest)
+  }
+
+  <div class="verdict">
+    <h3 class="outcome" tabindex="-1" autofocus>{headline(verdict)}</h3>
+    <ul class="stars">
+      <Star is_earned={verdict.has_struck}>
+        if verdict.has_struck {
+          "The tunnel struck the seam."
+        } else {
+          "The tunnel missed the seam."
+        }
+      </Star>
+      <Star is_earned={verdict.explains_cores()}>
+        "Your theory matched {verdict.cores_matched} of {verdict.core_count} cores."
+      </Star>
+      <Star is_earned={verdict.explains_cliff()}>
+        "It had {percent(verdict.likeness)}% of the cliff right"
+        if verdict.explains_cliff() { "." } else { ", and needed {percent(close_enough)}%." }
+      </Star>
+    </ul>
+  </div>
   <div class="onward">
     if session.chapter.next() is some(next) {
       <a class="button primary" href={session.address_of(session.career.puzzle_in(next))}>
