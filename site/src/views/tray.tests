@@ -1,4 +1,4 @@
-import test_tabs { css }
+import test_tabs { BrowserTab, css }
 import ../helpers { add_fault, drill_at, open, pixels, point }
 
 with test_tabs
@@ -37,6 +37,44 @@ test "a core that crosses the fault says which beds are missing or repeated" {
   tab.click("Tunnel, 60 m")
   drill_at(tab, 200, bearing: 90)
   expect tab.texts(css(".core:last-child p")) == ["Missing: sandstone, shale"]
+}
+
+fn notes(tab: BrowserTab) -> List<Text> { tab.texts(css(".core:last-child p")) }
+
+// The rocks and thicknesses in the first borehole's log.
+fn logged(tab: BrowserTab) -> Text {
+  tab.click("Log of Core A")
+  tab.texts(css(".bed")).map(row => row.cut_text(" m thick").0).join(", ")
+}
+
+test "a sliver beside a dike doesn't make a bed repeated, and keeps its row" {
+  (cliff, x, bearing, rows) = each(
+    (1, 365, -48, "Gold seam 0.7, Basalt 11.3, Limestone 0.4, Gold seam 0.3, Limestone 33.6"),
+    (6, 348, -16, "Basalt 10.9, Limestone 0.1, Gold seam 0.5, Limestone 21.4"),
+  )
+  tab = open("/?chapter=dike&cliff={cliff}")
+  drill_at(tab, x, bearing: bearing)
+  expect logged(tab).contains(rows)
+  expect not notes(tab).any(note => note.starts_with("Repeated"))
+  if cliff == 6 { expect notes(tab) == [] }
+}
+
+test "nor does a sliver of gold, where a hole slants out of the seam" {
+  tab = open("/?chapter=slope&cliff=3")
+  tab.click("Tunnel, 60 m")
+  drill_at(tab, 80, bearing: 94)
+  expect logged(tab) == "Gold seam 38.6, Limestone 2.5, Gold seam 1.0, Limestone 18.0"
+  expect notes(tab) == []
+}
+
+test "true repeats are noted, even in thin rows at a fault" {
+  tab = open("/?chapter=wall&cliff=3")
+  drill_at(tab, 200)
+  expect logged(tab).contains("Redstone 1.5, Sandstone 1.5")
+  expect notes(tab) == ["Repeated: sandstone, shale, gold seam, limestone, redstone"]
+  tab.visit("/?chapter=thrust&cliff=3")
+  drill_at(tab, 200)
+  expect notes(tab) == ["Repeated: sandstone, shale, gold seam, limestone"]
 }
 
 test "the caption names the rock under the pointer, and gives away nothing that's hidden" {
