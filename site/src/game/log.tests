@@ -1,5 +1,6 @@
 import ../geology/event { Event }
 import ./chapter { Chapter, Seed }
+import ./contact
 import ./core { Sample }
 import ./generator { generate }
 import ./hole { Hole }
@@ -116,5 +117,60 @@ test "rows follow the rule as it's worded, in real cliffs" (played: Chapter, see
   for drilled in riddled(played, seed, 20).cores {
     expect rows(drilled).map(row => (row.rock, row.depth)) == slow_rows(drilled)
     expect rows(drilled).all(row => row.thickness >= 0 and row.rock is not none)
+  }
+}
+
+// Tilted beds are flat sheets, so a straight hole meets each only once. These holes are 20° or more
+// off the beds, and don't graze them.
+test "with no fault or fold, no bed is repeated, wherever a hole meets a dike or ends" {
+  set_time_limit(120s)
+  (angle, lean) = (each(-10_0, 4_0, 11_0), each(-35_0, 10_0))
+  events: List<Event> = [:tilt(angle), :dike(200_00, lean)]
+  for east in -100..=100 by 20 {
+    for x in 100..300 {
+      start = Point { x: x * meter, y: 170_00 }
+      for down in [70, 120] {
+        route = path.between(start, start.moved(east * meter, -down * meter))
+        expect repeated(core.cut("A", events, route)) == []
+      }
+    }
+  }
+}
+
+// The rule as it's worded. A rock is repeated if another bed parts two of its rows.
+fn slow_repeated(logged: [Row]) -> List<Rock> {
+  var counted = List<Rock?>()
+  for i, row in logged {
+    neighbors = logged[max(i - 1, 0)..min(i + 2, logged.size)].filter(it => it != row)
+    is_marked = neighbors.any(other => is_marked_between(row.rock, other.rock))
+    if row.rock != Rock.basalt and (row.thickness >= 2_00 or is_marked) { counted.push(row.rock) }
+  }
+
+  Rock.all.reversed().filter(rock => {
+    first = counted.find(rock) else return false
+    last = counted.find_last_where(it => it == rock) else return false
+    counted[first..last].any(it => it != rock)
+  })
+}
+
+fn is_marked_between(one: Rock?, other: Rock?) -> Bool {
+  (some(above), some(below)) = (one, other) else return false
+  contact.nature_of(above, below) is :fault | :erosion_or_fault
+}
+
+// These give every kind of contact, and rows on both sides of 2 m.
+type RockOfNotes = Rock where it is :limestone | :seam | :shale | :pebbles | :chalk | :basalt
+type Samples = Int where 1 <= it <= 5
+
+test "the note on repeats follows its rule, whatever the log" (
+  stretches: List<(RockOfNotes, Samples)>,
+) {
+  sampled = stacked(stretches.flat_map(((rock, count)) => List<Rock>.filled(count, rock)))
+  expect repeated(sampled) == slow_repeated(rows(sampled))
+}
+
+test "the note on repeats follows its rule, in real cliffs" (played: Chapter, seed: Seed) {
+  for drilled in riddled(played, seed, 20).cores {
+    expect repeated(drilled) == slow_repeated(rows(drilled))
   }
 }
