@@ -101,7 +101,10 @@ These must always hold:
 - A tie joins each ordinary contact to every one of the same two rocks in the other core. If its
   ends are under 5 m apart east to west, it gives only their difference in height.
 - Ties go when the log closes, and opening another cliff closes it.
-- The tray's notes and its spoken list of beds follow the log. A dike doesn't make a bed repeated.
+- The tray's notes and its spoken list of beds follow the log.
+- For the "Repeated" note alone, a row under 2 m thick doesn't count, even of gold, unless one of its
+  own contacts is marked "Fault" or "Erosion or a fault". Rows of one rock that are then neighbors
+  are one bed, as they are across a dike.
 - Core letters cover neither each other, the scale nor a knob's label. At any size, the caption
   doesn't hide the rig, and no rock is alone on a line of the key.
 
@@ -114,13 +117,15 @@ Where the rules left a choice:
   the hills out of a log, and still gives the slip when a theory has a contact in the sky.
 - A stretch that has taken in a flicker is itself merged, if it's still under 2 m and has the same
   rock on both sides.
-- A thickness is the difference of two depths as they're shown, so a log's figures add up.
+- A thickness is the difference of two depths as they're shown, so a log's figures add up. The
+  rules about 2 m go by the depths before rounding, so a row that's shown as 2.0 m can be just under.
 - Opening another core's log drops the ties.
 - Pebble bed is lilac on the cliff too, so that the key stays true.
 
 These must always hold:
 
 - Logs and ties depend only on the cores and the theory, and tell nothing else of the hidden rock.
+- A core's notes and spoken list follow from its log alone, and tell nothing else of the hidden rock.
 - A log's rows cover its core with no gap or overlap, and keep all its gold. "Fault" always marks a
   real fault, and the real history agrees at every ordinary contact.
 - Reading logs changes no hole, theory, score or save.
@@ -169,8 +174,8 @@ This must always hold:
 - **A tab from before there were hard games doesn't know of them.** If one is still open and saves a
   move, every saved game becomes a usual one.
 - **The star for the cores needs no borehole.** With none drilled, the three given cores earn it.
-- **A core that ends while flickering at the seam can call a bed repeated.** Gold is never merged
-  away, so the shale or limestone on each side of a flicker of it counts twice.
+- **A core can't always settle whether a bed is repeated.** A hole that grazes a contact can still
+  get a false note, and a thin true repeat can go unnoted.
 
 ## The code
 

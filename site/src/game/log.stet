@@ -1,6 +1,7 @@
 // What a geologist would note down about a core.
 import ../geology/point { Point, meter }
 import ../geology/rock { Rock }
+import ./contact { contacts }
 import ./core { Core }
 import ./runs
 
@@ -76,14 +77,22 @@ fn depth_at(core: Core, index: Size) -> Int {
   core.samples[0].at.squared_distance(core.samples[index].at).isqrt()
 }
 
-// The beds from the core's start to its end. A dike isn't one, and a bed goes on beyond it.
-pub fn beds(core: Core) -> List<Rock> {
-  rocks = rows(core).filter_map(row => row.rock).filter(rock => rock != :basalt)
+// The beds from the core's start to its end.
+pub fn beds(core: Core) -> List<Rock> { beds_in(rows(core)) }
+
+// A dike isn't a bed, and a bed goes on beyond it.
+fn beds_in(logged: [Row]) -> List<Rock> {
+  rocks = logged.filter_map(row => row.rock).filter(rock => rock != :basalt)
   runs.of(rocks).map(run => run.value)
 }
 
+// A log keeps some flickers, such as those of gold or beside a dike. So a thin row counts here only
+// if a fault or erosion may have cut it short.
 pub fn repeated(core: Core) -> List<Rock> {
-  found = beds(core)
+  cuts = contacts(core).filter(it => it.nature() is :fault | :erosion_or_fault).map(it => it.index)
+  counted =
+    rows(core).filter(row => row.thickness >= flicker or cuts.has(row.start) or cuts.has(row.end))
+  found = beds_in(counted)
   Rock.all.reversed().filter(rock => found.count(bed => bed == rock) > 1)
 }
 

@@ -1,6 +1,5 @@
 import ../geology/event { Event }
 import ./chapter { Chapter, Seed }
-import ./contact
 import ./core { Sample }
 import ./generator { generate }
 import ./hole { Hole }
@@ -63,8 +62,28 @@ test summary {
   [:marl, :shale, :slate, :shale, :marl] => "marl 200"
 }
 
-test "a thin bed counts in the notes, but a flicker doesn't" {
-  expect repeated(stacked([:marl, :mudstone, :shale, :marl])) == [:marl]
+// A core of these rows, each with so many samples. The last row is half a meter thinner than that.
+fn layered(layers: [(Rock, Size)]) -> Core {
+  stacked(layers.flat_map(((rock, count)) => List.filled(count, rock)))
+}
+
+fn repeats(layers: List<(Rock, Size)>) -> List<Rock> { repeated(layered(layers)) }
+
+test repeats {
+  [(:shale, 4), (:seam, 3), (:shale, 5)]                             => []
+  [(:shale, 4), (:seam, 4), (:shale, 5)]                             => [:shale]
+  [(:shale, 3), (:seam, 4), (:shale, 5)]                             => []
+  [(:shale, 4), (:seam, 4), (:shale, 4)]                             => []
+  [(:marl, 4), (:seam, 1), (:marl, 1)]                               => [:marl]
+  [(:chalk, 1), (:seam, 1), (:chalk, 1)]                             => [:chalk]
+  [(:marl, 4), (:mudstone, 1), (:shale, 1), (:marl, 1)]              => [:marl]
+  [(:marl, 1), (:mudstone, 1), (:shale, 1), (:marl, 1)]              => []
+  [(:shale, 4), (:basalt, 4), (:marl, 1), (:basalt, 4), (:shale, 5)] => []
+  [(:seam, 4), (:basalt, 4), (:shale, 1), (:seam, 5)]                => []
+}
+
+test "a thin bed isn't missing, but a flicker is" {
+  expect missing(stacked([:sandstone, :shale, :seam])) == []
   expect missing(stacked([:sandstone, :seam])) == [:shale]
   expect missing(stacked([:sandstone, :shale, :sandstone, :seam])) == [:shale]
 }
@@ -165,7 +184,7 @@ type Samples = Int where 1 <= it <= 5
 test "the note on repeats follows its rule, whatever the log" (
   stretches: List<(RockOfNotes, Samples)>,
 ) {
-  sampled = stacked(stretches.flat_map(((rock, count)) => List<Rock>.filled(count, rock)))
+  sampled = layered(stretches.map(((rock, count)) => (rock, count)))
   expect repeated(sampled) == slow_repeated(rows(sampled))
 }
 
