@@ -1,14 +1,16 @@
 // The canvas and the tray against the rules, on a cliff with six events. These tests work the rock
 // out as native code, and the page does as JavaScript and Wasm, so they also show that those agree.
-import test_tabs { BrowserTab, css, wait }
+import test_tabs { BrowserTab, TestColor, css, wait }
 import ../art/pigment
+import ../game/chapter { Chapter }
 import ../game/generator
 import ../geology/event { Event }
 import ../geology/history { rock_at }
 import ../geology/point { Point, meter }
 import ../geology/rock { Rock }
 import ../helpers {
-  add, color, dig, drill_at, is_tinged_red, open, set_meters, shows, steps, suggests_seam,
+  add, color, dig, drill_at, is_tinged_red, open, open_on_phone, set_meters, shows, steps,
+  suggests_seam,
 }
 import ./words
 
@@ -259,4 +261,45 @@ test "a core's letter keeps off a knob's label" {
   wait(1s)
   expect bare > 0 and paper_around(tab, 251, 39, 7, 3) == bare
   expect paper_around(tab, 251, 39, 16, 16) > around + 20
+}
+
+// The canvas's pixels from its west edge to 200 m, and from 70 to 170 m up, taking one in six.
+fn west_of_wall(tab: BrowserTab) -> List<TestColor> {
+  (right, top) = helpers.pixels(tab, 200, 170)
+  bottom = helpers.pixels(tab, 200, 70).1
+  var seen = List<TestColor>()
+  for x in 0..right.to_int_clamped() by 3 {
+    for y in top.to_int_clamped()..bottom.to_int_clamped() by 2 {
+      seen.push(tab.color_at(css("canvas"), F64(x), F64(y)))
+    }
+  }
+
+  seen
+}
+
+test "on a phone, the note on the wall covers no other label, and has its line" {
+  set_time_limit(120s)
+  (played, seed, width) = each(
+    (Chapter.deep, 1, 320),
+    (Chapter.deep, 1, 360),
+    (Chapter.deep, 1, 412),
+    (Chapter.gap, 2, 320),
+  )
+  tab = open_on_phone(width, 640, "/?chapter={played.name}&cliff={seed}")
+  wait(1s)
+  face = generator.generate(played, seed).workings.face()
+  expect List
+    .filled_by(25, i => (face.x / meter + i % 5 - 2, face.y / meter + 7 + i / 5))
+    .any(((x, y)) => is_tinged_red(tab, x, y))
+
+  // The note goes with the rig. Only the halo of a label is bare paper.
+  noted = west_of_wall(tab)
+  tab.tap("2. Explain")
+  wait(1s)
+  bare = west_of_wall(tab)
+  halos = List
+    .filled_by(bare.size, i => i)
+    .filter(i => (bare[i].r, bare[i].g, bare[i].b) == (0xf6, 0xef, 0xdf))
+  expect noted != bare and halos.size > 20
+  expect halos.filter(i => noted[i] != bare[i]) == []
 }
