@@ -10,7 +10,6 @@ import ../geology/point { Point, meter }
 import ./landscape { sketch }
 import ./pen { Label, Pen, accent, alarm, ink, paper }
 import ./ribbon
-import ./room { Patch }
 
 pub const core_width = 8 * meter
 const mismatch_width = core_width + 360
@@ -58,30 +57,38 @@ pub fn draw_gallery(pen: Pen, route: [Point]) {
   }
 }
 
-// A borehole's letter is at its far end, since several may start from one spot. It steps aside from
-// other letters and from what's taken, and then a line leads back to its core.
-pub fn draw_names(pen: Pen, cores: [Core], taken: [Patch]) {
+pub fn names(cores: [Core]) -> List<Label> {
   (shaft, tunnel) = (cores[0].samples, cores[1].samples)
-  names = [
+  [
     Label { text: "shaft", at: shaft[shaft.size / 8].at.moved(8 * meter, 0), align: :left },
     Label { text: "old tunnel", at: tunnel[tunnel.size / 3].at.moved(0, -12 * meter) },
   ]
+}
 
-  radius = pen.mark_radius() + 1.0
-  tips = cores[given_cores..].map(core => core.samples[core.samples.size - 1].at)
-  spots = room.arrange(tips, pen.centimeters(radius), taken + names.map(name => pen.patch_of(name)))
-  for index, at in spots { pen.line([tips[index], at], ink, 1.5) }
-  for name in names { pen.write(name) }
-  for index, at in spots {
-    pen.disc(at, radius, ink)
+// A borehole's letter belongs at its far end, since several may start from one spot.
+pub fn tips(cores: [Core]) -> List<Point> {
+  cores[given_cores..].map(core => core.samples[core.samples.size - 1].at)
+}
+
+pub fn letter_radius(pen: Pen) -> F64 { pen.mark_radius() + 1.0 }
+
+// If a letter has stepped aside, a line leads back to its core.
+pub fn draw_names(pen: Pen, cores: [Core], labels: [Label], letters: [Point]) {
+  for index, tip in tips(cores) { pen.line([tip, letters[index]], ink, 1.5) }
+  for label in labels { pen.write(label) }
+  for index, at in letters {
+    pen.disc(at, letter_radius(pen), ink)
     pen.disc(at, pen.mark_radius(), paper)
     pen.label(letter(index), at)
   }
 }
 
+pub fn wall_note(face: Point) -> Label {
+  Label { text: "The seam ends here", at: face.moved(0, 25 * meter), color: alarm, align: :right }
+}
+
 pub fn point_out_wall(pen: Pen, face: Point) {
   pen.line(sketch(face, [(0, 7), (-6, 20)]), alarm, 1.5)
-  pen.label("The seam ends here", face.moved(0, 25 * meter), color: alarm, align: :right)
 }
 
 pub fn draw_plan(pen: Pen, workings: Workings, hole: Hole) {

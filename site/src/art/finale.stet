@@ -13,11 +13,14 @@ pub data Finale { target: Point, has_struck: Bool, dug: F64, unveiled: F64, curt
 pub fn draw_plan(pen: Pen, workings: Workings, target: Point?, reach: Int) {
   face = workings.face()
   pen.faintly(0.7, () => pen.dashed(circle(face, reach)))
-  pen.label("tunnel's reach", face.moved(-reach * 7 / 10, -reach * 7 / 10), color: accent)
   chosen = target else return
   pen.line([face, chosen], paper, 6.0)
   pen.line([face, chosen], accent, 3.5)
   pen.knob(chosen)
+}
+
+pub fn reach_label(face: Point, reach: Int) -> Label {
+  Label { text: "tunnel's reach", at: face.moved(-reach * 7 / 10, -reach * 7 / 10), color: accent }
 }
 
 // The real rock spreads out from the end of the tunnel.
@@ -43,8 +46,6 @@ pub fn Finale.draw_tunnel(self, pen: Pen, workings: Workings) {
   if @has_struck { @draw_gleam(pen) }
   pen.disc(@target, pen.length(chamber_radius + 80), paper)
   pen.disc(@target, pen.length(chamber_radius), ink)
-  below = @target.moved(0, -11 * meter)
-  if @has_struck { pen.label("Gold!", below) } else { pen.label("No gold", below, color: alarm) }
 }
 
 // Nuggets fly out of the chamber and fade, and leave it glowing.
@@ -73,7 +74,6 @@ pub fn Finale.draw_curtain(self, pen: Pen) {
   knob = @curtain_knob() else return
   pen.line([Point { ..knob, y: 0 }, Point { ..knob, y: cliff_height }], paper, 3.0)
   pen.knob(knob)
-  for label in curtain_labels(knob) { pen.write(label) }
 }
 
 pub fn Finale.curtain_knob(self) -> Point? {
@@ -81,7 +81,15 @@ pub fn Finale.curtain_knob(self) -> Point? {
   Point { x: @curtain_x, y: 30 * meter }
 }
 
-pub fn curtain_labels(knob: Point) -> List<Label> {
+pub fn Finale.labels(self) -> List<Label> {
+  var found = @curtain_knob().map(curtain_labels) else []
+  if @dug < 1.0 { return found }
+  at = @target.moved(0, -11 * meter)
+  found.push(if @has_struck { Label { text: "Gold!", at } } else { Label { text: "No gold", at, color: alarm } })
+  found
+}
+
+fn curtain_labels(knob: Point) -> List<Label> {
   [
     Label { text: "real", at: knob.moved(-8 * meter, 0), align: :right },
     Label { text: "your theory", at: knob.moved(8 * meter, 0), align: :left },

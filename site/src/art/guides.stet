@@ -17,10 +17,7 @@ pub fn draw_ties(pen: Pen, ties: [Tie]) {
 
 pub fn draw_guide(pen: Pen, guide: Guide) {
   for line in guide.lines { pen.dashed(line) }
-  for knob in guide.knobs {
-    pen.knob(knob.shown_at())
-    pen.write(label_of(knob))
-  }
+  for knob in guide.knobs { pen.knob(knob.shown_at()) }
 }
 
 pub fn label_of(knob: Knob) -> Label {

@@ -79,10 +79,9 @@ pub fn sketch(base: Point, offsets: [(Int, Int)]) -> List<Point> {
 const height_ticks: List<Point> = List.filled_by(3, i => Point { x: 0, y: (i + 1) * 50 * meter })
 const distance_ticks: List<Point> = List.filled_by(7, i => Point { x: (i + 1) * 50 * meter, y: 0 })
 
-pub fn draw_rulers(pen: Pen) {
+pub fn draw_ticks(pen: Pen) {
   for tick in height_ticks { pen.line(sketch(tick, [(0, 0), (2, 0)]), ink, 1.0) }
   for tick in distance_ticks { pen.line(sketch(tick, [(0, 0), (0, 2)]), ink, 1.0) }
-  for label in ruler_labels() { pen.write(label) }
 }
 
 pub fn ruler_labels() -> List<Label> {

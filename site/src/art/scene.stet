@@ -12,7 +12,7 @@ import ./diggings
 import ./finale { Finale }
 import ./guides
 import ./landscape
-import ./pen { Pen, paper }
+import ./pen { Label, Pen, paper }
 import ./room { Patch }
 import ./screening { Screening }
 
@@ -44,30 +44,41 @@ pub fn Scene.draw(self, pen: Pen) {
   landscape.underground(pen, hills, () => @draw_rock(pen))
   landscape.draw_turf(pen, hills)
   guides.draw_ties(pen, @ties)
-  diggings.draw_names(pen, @cores, @kept_clear(pen))
-  landscape.draw_rulers(pen)
+  landscape.draw_ticks(pen)
+  words = @lettering(pen.centimeters(diggings.letter_radius(pen)), label => pen.patch_of(label))
+  diggings.draw_names(pen, @cores, words.lasting, words.letters)
   @draw_tool(pen)
   if @finale is some(ending) {
     ending.draw_tunnel(pen, @workings)
     ending.draw_curtain(pen)
   }
+
+  for label in words.passing { pen.write(label) }
 }
 
-// What the cores' letters have to keep off: the scale, and each labeled knob with its label.
-fn Scene.kept_clear(self, pen: Pen) -> List<Patch> {
-  var labels = landscape.ruler_labels(), knobs = List<Point>()
-  if @tool is :knobs(guide) {
-    labels += guide.knobs.map(guides.label_of)
-    knobs += guide.knobs.map(knob => knob.shown_at())
-  }
+// All the words on the cliff. The passing labels come and go with the tool and the finale.
+data Lettering { lasting: List<Label>, passing: List<Label>, letters: List<Point> }
 
-  if @finale?.curtain_knob() is some(knob) {
-    labels += finale.curtain_labels(knob)
-    knobs.push(knob)
-  }
+// `radius` is a letter's, and a knob is no larger.
+fn Scene.lettering(self, radius: Int, patch_of: fn(Label) -> Patch) -> Lettering {
+  lasting = landscape.ruler_labels() + diggings.names(@cores)
+  passing = @tool_labels() + (@finale?.labels() else [])
+  taken = (lasting + passing).map(patch_of) + @labeled_knobs().map(at => room.square(at, radius))
+  Lettering { lasting, passing, letters: room.arrange(diggings.tips(@cores), radius, taken) }
+}
 
-  labels.map(label => pen.patch_of(label))
-    + knobs.map(at => room.square(at, pen.centimeters(pen.mark_radius())))
+fn Scene.tool_labels(self) -> List<Label> {
+  match @tool {
+    :rig(_) if @cores.size == given_cores => [diggings.wall_note(@workings.face())]
+    :knobs(guide) => guide.knobs.map(guides.label_of)
+    :target(_, reach) => [finale.reach_label(@workings.face(), reach)]
+    else => []
+  }
+}
+
+fn Scene.labeled_knobs(self) -> List<Point> {
+  if @tool is :knobs(guide) { return guide.knobs.map(knob => knob.shown_at()) }
+  if @finale?.curtain_knob() is some(knob) { [knob] } else { [] }
 }
 
 fn Scene.draw_rock(self, pen: Pen) {
