@@ -135,11 +135,17 @@ These must always hold:
 - When the verdict appears, its heading and all three stars are in sight, however the page was
   scrolled. That's so after a reload or Back too.
 - The cliff never hides what has just taken the focus. On an upright phone, it stays in sight.
+- The cliff's labels and the scale's numbers are whole and clear of each other, from 320 pixels up.
+  "The seam ends here" stays above the wall, and has a line to it.
 
 Where the rules left a choice:
 
 - Adding an event scrolls to its sliders. If that hides its button, the first one takes the focus.
 - In an upright window under 420 pixels high, the cliff scrolls away, to leave room for the verdict.
+- Labels go on top of lines and knobs. Each steps aside from those before it: the scale, "shaft",
+  "old tunnel", and then the rest. "real" and "your theory" go when their side is too narrow for them.
+- Beside a log on a small phone, the scale along the foot may number only the hundreds. In a window
+  under 480 pixels wide, the log is never beside the cliff.
 
 This must always hold:
 

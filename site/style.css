@@ -193,8 +193,8 @@ aside hgroup p { color: var(--faded); }
   .log { max-height: calc(100dvh - 60vw - 24px); }
 }
 
-/* On a phone that's on its side, everything else scrolls past the cliff. */
-@media (orientation: landscape) and ((max-width: 860px) or (max-height: 599px)) {
+/* On a phone that's on its side, everything else scrolls past the cliff. In a narrower window, that would leave the cliff too small for its labels. */
+@media (orientation: landscape) and (min-width: 480px) and ((max-width: 860px) or (max-height: 599px)) {
   main:has(.log) { display: grid; grid-template-columns: minmax(0, 1fr) minmax(290px, 40%); column-gap: 10px; }
   main:has(.log) .plate { grid-area: 1 / 1 / 3; align-self: start; position: sticky; top: 0; }
   main:has(.log) aside { grid-area: 1 / 2; }

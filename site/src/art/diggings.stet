@@ -10,6 +10,7 @@ import ../geology/point { Point, meter }
 import ./landscape { sketch }
 import ./pen { Label, Pen, accent, alarm, ink, paper }
 import ./ribbon
+import ./room
 
 pub const core_width = 8 * meter
 const mismatch_width = core_width + 360
@@ -73,22 +74,25 @@ pub fn tips(cores: [Core]) -> List<Point> {
 pub fn letter_radius(pen: Pen) -> F64 { pen.mark_radius() + 1.0 }
 
 // If a letter has stepped aside, a line leads back to its core.
-pub fn draw_names(pen: Pen, cores: [Core], labels: [Label], letters: [Point]) {
+pub fn draw_letters(pen: Pen, cores: [Core], letters: [Point]) {
   for index, tip in tips(cores) { pen.line([tip, letters[index]], ink, 1.5) }
-  for label in labels { pen.write(label) }
   for index, at in letters {
     pen.disc(at, letter_radius(pen), ink)
     pen.disc(at, pen.mark_radius(), paper)
-    pen.label(letter(index), at)
+    pen.write(Label { text: letter(index), at })
   }
 }
 
+// It stays high enough above the wall for its line to show.
 pub fn wall_note(face: Point) -> Label {
-  Label { text: "The seam ends here", at: face.moved(0, 25 * meter), color: alarm, align: :right }
-}
-
-pub fn point_out_wall(pen: Pen, face: Point) {
-  pen.line(sketch(face, [(0, 7), (-6, 20)]), alarm, 1.5)
+  Label {
+    text: "The seam ends here",
+    at: face.moved(0, 25 * meter),
+    color: alarm,
+    align: :right,
+    bounds: room.region(low: face.y + 15 * meter),
+    points_at: face.moved(0, 7 * meter),
+  }
 }
 
 pub fn draw_plan(pen: Pen, workings: Workings, hole: Hole) {

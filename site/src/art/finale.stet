@@ -6,6 +6,7 @@ import ../game/workings { Workings, chamber_radius }
 import ../geology/point { Point, cliff_height, cliff_width, meter }
 import ./diggings
 import ./pen { Label, Pen, accent, alarm, ink, paper }
+import ./room
 
 // `dug` and `unveiled` each run from 0 to 1, one after the other.
 pub data Finale { target: Point, has_struck: Bool, dug: F64, unveiled: F64, curtain_x: Int }
@@ -85,14 +86,31 @@ pub fn Finale.labels(self) -> List<Label> {
   var found = @curtain_knob().map(curtain_labels) else []
   if @dug < 1.0 { return found }
   at = @target.moved(0, -11 * meter)
-  found.push(if @has_struck { Label { text: "Gold!", at } } else { Label { text: "No gold", at, color: alarm } })
+  found.push(
+    if @has_struck {
+      Label { text: "Gold!", at }
+    } else {
+      Label { text: "No gold", at, color: alarm }
+    }
+  )
   found
 }
 
+// Each keeps to its own side, and so goes when that's too narrow for it.
 fn curtain_labels(knob: Point) -> List<Label> {
   [
-    Label { text: "real", at: knob.moved(-8 * meter, 0), align: :right },
-    Label { text: "your theory", at: knob.moved(8 * meter, 0), align: :left },
+    Label {
+      text: "real",
+      at: knob.moved(-8 * meter, 0),
+      align: :right,
+      bounds: room.region(east: knob.x),
+    },
+    Label {
+      text: "your theory",
+      at: knob.moved(8 * meter, 0),
+      align: :left,
+      bounds: room.region(west: knob.x),
+    },
   ]
 }
 

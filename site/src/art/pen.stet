@@ -57,14 +57,18 @@ pub fn Pen.disc(self, at: Point, radius: F64, color: Str) {
   @context.fill()
 }
 
-// Words with a halo of paper, so that they can be read over any rock.
-pub data Label { text: Text, at: Point, color: Text = ink, align: CanvasTextAlign = :center }
+// Words with a halo of paper, so that they can be read over any rock. If they have to step aside,
+// they stay within `bounds`. A line leads up to them from `points_at`.
+pub data Label {
+  text: Text,
+  at: Point,
+  color: Text = ink,
+  align: CanvasTextAlign = :center,
+  bounds: Patch = room.region(),
+  points_at: Point? = none,
+}
 
 const halo = 3.5
-
-pub fn Pen.label(self, text: Str, at: Point, color: Str = ink, align: CanvasTextAlign = :center) {
-  @write(Label { text, at, color, align })
-}
 
 pub fn Pen.write(self, label: Label) {
   @set_font()
@@ -76,6 +80,15 @@ pub fn Pen.write(self, label: Label) {
   @context.stroke_text(label.text, @x(label.at), @y(label.at))
   @context.fill_style = label.color
   @context.fill_text(label.text, @x(label.at), @y(label.at))
+}
+
+// The line ends under the nearest of the words, and not at the corner of their halo.
+pub fn Pen.draw_leader(self, label: Label) {
+  spot = label.points_at else return
+  words = @patch_of(label)
+  span = words.half_width - words.half_height
+  east = (spot.x - words.middle.x).clamp(-span, span)
+  @line([spot, words.middle.moved(east, -words.half_height)], label.color, 1.5)
 }
 
 // The part of the cliff that a label covers.
@@ -96,7 +109,7 @@ pub fn Pen.patch_of(self, label: Label) -> Patch {
 }
 
 fn Pen.font_size(self) -> F64 {
-  if @width < 600.0 { 9.0 } else { 12.0 }
+  if @width < 200.0 { 8.0 } else if @width < 600.0 { 9.0 } else { 12.0 }
 }
 
 fn Pen.set_font(self) { @context.font = "600 {@font_size()}px system-ui, sans-serif" }

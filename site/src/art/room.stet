@@ -8,17 +8,38 @@ pub fn square(middle: Point, radius: Int) -> Patch {
   Patch { middle, half_width: radius, half_height: radius }
 }
 
+// The part of the cliff that's between these limits.
+pub fn region(west: Int = 0, east: Int = cliff_width, low: Int = 0) -> Patch {
+  Patch {
+    middle: Point { x: (west + east) / 2, y: (low + cliff_height) / 2 },
+    half_width: (east - west) / 2,
+    half_height: (cliff_height - low) / 2,
+  }
+}
+
 fn Patch.overlaps(self, other: Patch) -> Bool {
   (@middle.x - other.middle.x).abs() < @half_width + other.half_width
     and (@middle.y - other.middle.y).abs() < @half_height + other.half_height
 }
 
-fn Patch.is_in_cliff(self) -> Bool {
-  @half_width <= @middle.x <= cliff_width - @half_width
-    and @half_height <= @middle.y <= cliff_height - @half_height
+fn Patch.is_within(self, other: Patch) -> Bool {
+  (@middle.x - other.middle.x).abs() + @half_width <= other.half_width
+    and (@middle.y - other.middle.y).abs() + @half_height <= other.half_height
 }
 
-// The ways that a mark can be moved, in halves of its radius, from the shortest up.
+// Moves it only as far as that takes. If it's too large, it's centered.
+pub fn Patch.pushed_within(self, other: Patch) -> Patch {
+  across = max(other.half_width - @half_width, 0)
+  up = max(other.half_height - @half_height, 0)
+  middle = Point {
+    x: @middle.x.clamp(other.middle.x - across, other.middle.x + across),
+    y: @middle.y.clamp(other.middle.y - up, other.middle.y + up),
+  }
+
+  Patch { ..self, middle }
+}
+
+// The ways that a mark can be moved, in quarters of its height, from the shortest up.
 const moves: List<(Int, Int)> = List
   .filled_by(41 * 41, i => (i % 41 - 20, 20 - i / 41))
   .sorted_by(((east, up)) => east * east + up * up)
@@ -29,7 +50,7 @@ const moves: List<(Int, Int)> = List
 pub fn arrange(wanted: [Point], radius: Int, take taken: List<Patch>) -> List<Point> {
   var placed = List<Point>()
   for at in wanted {
-    spot = nearest_free(at, radius, taken) else at
+    spot = nearest_free(square(at, radius), region(), taken)?.middle else at
     placed.push(spot)
     taken.push(square(spot, radius))
   }
@@ -37,10 +58,11 @@ pub fn arrange(wanted: [Point], radius: Int, take taken: List<Patch>) -> List<Po
   placed
 }
 
-fn nearest_free(wanted: Point, radius: Int, taken: [Patch]) -> Point? {
+pub fn nearest_free(wanted: Patch, bounds: Patch, taken: [Patch]) -> Patch? {
   for (east, up) in moves {
-    mark = square(wanted.moved(east * radius / 2, up * radius / 2), radius)
-    if mark.is_in_cliff() and not taken.any(other => mark.overlaps(other)) { return mark.middle }
+    middle = wanted.middle.moved(east * wanted.half_height / 2, up * wanted.half_height / 2)
+    mark = Patch { ..wanted, middle }
+    if mark.is_within(bounds) and not taken.any(other => mark.overlaps(other)) { return mark }
   }
 
   none

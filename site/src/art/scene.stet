@@ -46,25 +46,44 @@ pub fn Scene.draw(self, pen: Pen) {
   guides.draw_ties(pen, @ties)
   landscape.draw_ticks(pen)
   words = @lettering(pen.centimeters(diggings.letter_radius(pen)), label => pen.patch_of(label))
-  diggings.draw_names(pen, @cores, words.lasting, words.letters)
+  diggings.draw_letters(pen, @cores, words.letters)
   @draw_tool(pen)
   if @finale is some(ending) {
     ending.draw_tunnel(pen, @workings)
     ending.draw_curtain(pen)
   }
 
-  for label in words.passing { pen.write(label) }
+  // The labels go on top, so that no line or knob crosses them out.
+  for label in words.labels { pen.draw_leader(label) }
+  for label in words.labels { pen.write(label) }
 }
 
-// All the words on the cliff. The passing labels come and go with the tool and the finale.
-data Lettering { lasting: List<Label>, passing: List<Label>, letters: List<Point> }
+// All the words on the cliff, and where each core's letter goes.
+data Lettering { labels: List<Label>, letters: List<Point> }
 
-// `radius` is a letter's, and a knob is no larger.
+// Each steps aside from those before it, and all but the scale keep off the labeled knobs. `radius`
+// is a letter's, and a knob is no larger.
 fn Scene.lettering(self, radius: Int, patch_of: fn(Label) -> Patch) -> Lettering {
-  lasting = landscape.ruler_labels() + diggings.names(@cores)
-  passing = @tool_labels() + (@finale?.labels() else [])
-  taken = (lasting + passing).map(patch_of) + @labeled_knobs().map(at => room.square(at, radius))
-  Lettering { lasting, passing, letters: room.arrange(diggings.tips(@cores), radius, taken) }
+  var taken = List<Patch>()
+  scale = place(landscape.ruler_labels(patch_of), edit taken, patch_of)
+  taken += @labeled_knobs().map(at => room.square(at, radius))
+  others = diggings.names(@cores) + @tool_labels() + (@finale?.labels() else [])
+  labels = scale + place(others, edit taken, patch_of)
+  Lettering { labels, letters: room.arrange(diggings.tips(@cores), radius, taken) }
+}
+
+// A label that has no room is left out, since it could only spoil another.
+fn place(labels: [Label], edit taken: List<Patch>, patch_of: fn(Label) -> Patch) -> List<Label> {
+  var placed = List<Label>()
+  for label in labels {
+    wanted = patch_of(label)
+    spot = room.nearest_free(wanted.pushed_within(label.bounds), label.bounds, taken) else continue
+    at = label.at.moved(spot.middle.x - wanted.middle.x, spot.middle.y - wanted.middle.y)
+    placed.push(Label { ..label, at })
+    taken.push(spot)
+  }
+
+  placed
 }
 
 fn Scene.tool_labels(self) -> List<Label> {
@@ -98,10 +117,7 @@ fn Scene.draw_rock(self, pen: Pen) {
 fn Scene.draw_tool(self, pen: Pen) {
   match @tool {
     :nothing => {}
-    :rig(hole) => {
-      if @cores.size == given_cores { diggings.point_out_wall(pen, @workings.face()) }
-      diggings.draw_plan(pen, @workings, hole)
-    }
+    :rig(hole) => diggings.draw_plan(pen, @workings, hole)
     :busy_rig(hole) => diggings.draw_rig(pen, @workings, hole)
     :knobs(guide) => guides.draw_guide(pen, guide)
     :target(at, reach) => finale.draw_plan(pen, @workings, at, reach)

@@ -6,7 +6,7 @@ import ../game/specimens { riddled }
 import ../geology/point { cliff_height, cliff_width }
 
 // A canvas's width in pixels. The least is in a window of 480 by 320 with a log open, and a phone
-// that's 320 wide gives it 296. The words get larger at 600.
+// that's 320 wide gives it 296. The words get larger at 200 and 600.
 const widths: List<Int> = [156, 200, 244, 296, 336, 388, 599, 600, 800, 1600]
 
 // How wide a character is, in hundredths of the font's size. Fonts differ, and these are the
@@ -15,7 +15,7 @@ const pitches: List<Int> = [45, 70]
 
 // Stands in for the browser, which measures the words. They have a halo of 3.5 pixels.
 fn measure(label: Label, width: Int, pitch: Int) -> Patch {
-  font = if width < 600 { 9 } else { 12 }
+  font = if width < 200 { 8 } else if width < 600 { 9 } else { 12 }
   half = label.text.size * font * pitch * 200 / width
   east = match label.align {
     :left => half
@@ -77,11 +77,13 @@ fn expect_legible(scene: Scene, wanted: [Text]) {
   for width in widths {
     for pitch in pitches {
       radius = (if width < 600 { 7 } else { 10 }) * cliff_width / width
-      words = scene.lettering(radius, label => measure(label, width, pitch))
-      labels = words.lasting + words.passing
+      labels = scene.lettering(radius, label => measure(label, width, pitch)).labels
       expect spoiled(labels, width, pitch) == []
       texts = labels.map(label => label.text)
-      expect (on_every_cliff + wanted).filter(text => not texts.has(text)) == []
+      expect (on_every_cliff + wanted)
+          .filter(text => not texts.has(text))
+          .map(text => "{text} has no room at {width}")
+        == []
 
       // An upright phone has room for the whole scale.
       if width >= 296 { expect texts.count(text => text.ends_with(" m")) == 10 }

@@ -303,3 +303,16 @@ test "on a phone, the note on the wall covers no other label, and has its line" 
   expect noted != bare and halos.size > 20
   expect halos.filter(i => noted[i] != bare[i]) == []
 }
+
+test "the rig's knob doesn't cover a number of the scale" {
+  set_time_limit(120s)
+  tab = open_on_phone(320, 568, "/?chapter=deep&cliff=1")
+  wait(1s)
+
+  // The planned hole ends 260 m east and 13 m up, on the "m" of "250 m".
+  spots = List.filled_by(100, i => (255 + i % 10, 4 + i / 10))
+  planned = spots.map(((x, y)) => color(tab, x, y).g < 70)
+  tab.tap("2. Explain")
+  wait(1s)
+  expect planned.has(true) and planned == spots.map(((x, y)) => color(tab, x, y).g < 70)
+}
