@@ -77,6 +77,16 @@ test "true repeats are noted, even in thin rows at a fault" {
   expect notes(tab) == ["Repeated: sandstone, shale, gold seam, limestone"]
 }
 
+test "basalt is spoken, alone or among beds" {
+  tab = open("/?chapter=dike&cliff=8")
+  expect tab.name_of(css(".core:nth-child(3) .strips")) == "Wall has basalt"
+  tab.visit("/?chapter=dike&cliff=1")
+  drill_at(tab, 270)
+  expect tab.name_of(css(".core:last-child .strips"))
+    == "Core A has marl, mudstone, bluestone, basalt, gold seam, limestone, redstone, greensand, slate, granite"
+  expect notes(tab) == ["Missing: sandstone, shale"]
+}
+
 test "the caption names the rock under the pointer, and gives away nothing that's hidden" {
   tab = open()
   point(tab, 300, 56)
