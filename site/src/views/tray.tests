@@ -87,6 +87,17 @@ test "basalt is spoken, alone or among beds" {
   expect notes(tab) == ["Missing: sandstone, shale"]
 }
 
+test "every core is spoken as the rows of its log, in order" {
+  set_time_limit(120s)
+  tab = open("/?chapter={each("dike&cliff=1", "dike&cliff=6", "deep&cliff=3", "thrust&cliff=3")}")
+  for (x, bearing) in [(365, -48), (348, -16), (150, 50)] { drill_at(tab, x, bearing: bearing) }
+  for index, name in tab.texts(css(".core header b")) {
+    tab.click("Log of {name}")
+    expect tab.name_of(css(".core:nth-child({index + 1}) .strips"))
+      == "{name} has {tab.texts(css(".bed b")).join(", ").lower_ascii()}"
+  }
+}
+
 test "the caption names the rock under the pointer, and gives away nothing that's hidden" {
   tab = open()
   point(tab, 300, 56)
