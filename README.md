@@ -101,7 +101,7 @@ These must always hold:
 - A tie joins each ordinary contact to every one of the same two rocks in the other core. If its
   ends are under 5 m apart east to west, it gives only their difference in height.
 - Ties go when the log closes, and opening another cliff closes it.
-- The tray's notes and its spoken list of beds follow the log.
+- The tray's notes follow the log, and a core's spoken list names every row, in order, basalt included.
 - For the "Repeated" note alone, a row under 2 m thick doesn't count, even of gold, unless one of its
   own contacts is marked "Fault" or "Erosion or a fault". Rows of one rock that are then neighbors
   are one bed, as they are across a dike.

@@ -78,7 +78,7 @@ fn depth_at(core: Core, index: Size) -> Int {
 }
 
 // The beds from the core's start to its end.
-pub fn beds(core: Core) -> List<Rock> { beds_in(rows(core)) }
+fn beds(core: Core) -> List<Rock> { beds_in(rows(core)) }
 
 // A dike isn't a bed, and a bed goes on beyond it.
 fn beds_in(logged: [Row]) -> List<Rock> {

@@ -30,6 +30,7 @@ pub view Tray() {
 view CoreCard(core: Core, index: Size) {
   live is_matched = core.is_matched_by(notebook.events)
   live is_open = logbook.open_index == index
+  live logged = log.rows(core).map(row => words.rock_name(row.rock))
   live missing = log.missing(core)
   live repeated = log.repeated(core)
 
@@ -50,7 +51,7 @@ view CoreCard(core: Core, index: Size) {
         <Icon name={if @is_matched { icons.check } else { icons.equal_not }}/>
       </span>
     </header>
-    <div class="strips" role="img" aria-label="{core.name} has {words.rock_names(log.beds(core))}">
+    <div class="strips" role="img" aria-label="{core.name} has {@logged.join(", ")}">
       <span>"real"</span>
       <Strip rocks={core.samples.map(sample => sample.rock)}/>
       <span>"yours"</span>
