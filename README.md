@@ -137,6 +137,8 @@ These must always hold:
 - The cliff never hides what has just taken the focus. On an upright phone, it stays in sight.
 - The cliff's labels and the scale's numbers are whole and clear of each other, from 320 pixels up.
   "The seam ends here" stays above the wall, and has a line to it.
+- Every control fits its panel with its words whole, from 320 pixels up, either way round, with or
+  without a log.
 
 Where the rules left a choice:
 

@@ -117,8 +117,10 @@ aside hgroup p { color: var(--faded); }
 .thumbnail { flex: none; width: 30px; fill: none; stroke: #8d7a5f; stroke-width: 1.8; stroke-linecap: round; }
 .thumbnail .cause { stroke: var(--ink); stroke-width: 2.2; }
 
-.palette-of-events { display: grid; grid-template-columns: repeat(3, 1fr); gap: 6px; }
-.palette-of-events button { justify-content: start; gap: 6px; padding-inline: 8px; }
+/* The events go three to a row, or two in a narrow panel. A picture gives way before its word does. */
+.palette-of-events { display: grid; grid-template-columns: repeat(auto-fit, minmax(max(6rem, 30%), 1fr)); gap: 6px; }
+.palette-of-events button { justify-content: start; gap: 6px; min-width: 0; padding-inline: 8px; }
+.palette-of-events .thumbnail { flex-shrink: 1; min-width: 0; }
 
 .timeline { display: grid; gap: 4px; }
 .timeline .bookend { color: var(--faded); font-size: 0.78rem; font-style: italic; }
@@ -147,7 +149,7 @@ aside hgroup p { color: var(--faded); }
 .stars li, .story li { display: flex; align-items: center; gap: 8px; margin: 0; }
 .stars svg { display: block; width: 22px; height: 22px; color: #a99877; }
 .stars .earned svg { fill: #ffc21a; color: #8a5d00; }
-.onward { display: flex; gap: 8px; }
+.onward { display: flex; flex-wrap: wrap; gap: 8px; }
 .onward > * { flex: 1; }
 .story { display: grid; gap: 4px; }
 .story header { display: flex; align-items: center; justify-content: space-between; }
@@ -199,6 +201,11 @@ aside hgroup p { color: var(--faded); }
   main:has(.log) .plate { grid-area: 1 / 1 / 3; align-self: start; position: sticky; top: 0; }
   main:has(.log) aside { grid-area: 1 / 2; }
   .log { max-height: calc(100dvh - 8px); }
+}
+
+/* On the smallest, the caption then needs two lines. */
+@media (orientation: landscape) and (480px <= width < 568px) {
+  main:has(.log) .caption { width: 100%; font-size: 8px; line-height: 9px; text-align: center; white-space: normal; }
 }
 
 /* In a larger window, it has the room that's left below the cliff. */

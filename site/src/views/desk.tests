@@ -35,9 +35,7 @@ const controls = "a, button, input, select"
 fn expect_all_to_fit(tab: BrowserTab) {
   for (width, height) in windows {
     tab.resize(width, height)
-    for panel in [".masthead", "aside", ".panel", ".evidence"] {
-      expect_to_fit(tab, panel, controls)
-    }
+    for panel in [".masthead", "aside", ".panel", ".tray"] { expect_to_fit(tab, panel, controls) }
 
     if tab.count(css(".log")) == 1 { expect_to_fit(tab, ".log", controls) }
     expect_to_fit(tab, ".plate", ".caption")
