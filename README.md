@@ -47,7 +47,7 @@ Three gaps are shared by all the rules:
 | **Events apply in order, and only to rock that exists.** | Each event acts on just what the ones before it left. Tilts, folds and faults move rock without losing or making any. A fault moves only its east side, up or down by just its slip, and no tilt or plane goes the wrong way. Erosion takes just what's above its surface. A flood fills just the open space, with pebbles below its level and chalk above. A dike replaces just the rock within 5 m east or west of its plane. Nothing makes gold. | How steep an angle is, the shapes of folds and worn ground, and the old beds' heights. That the words and the knobs agree with the rock, and that the list on the page is the order that's used. |
 | **The lost seam is within reach.** | The old tunnel is in the seam, and ends at a wall of other stone. The real history has a target underground within 80 m of that wall, or 50 m in a hard game, and a tunnel to it strikes. | That the generator finds such a history. It checks each one that it invents as the page runs, and would panic after 10,000 failures. That your sliders can be set to the real history, and that the targets cover the whole middle of the seam within reach. |
 | **Every event leaves a trace.** | A cliff's events come in one of its chapter's orders. Leave any one out, and under 98% of the cliff is right, which the generator checks for every cliff. | How the share of the cliff that's right is measured, which is by a sample every 3 m. |
-| **The stars are earned.** | A tunnel strikes, for the first star, just when it meets gold that counts on its way or within 3 m of its end, looking every half meter. Only real lost seam can count. The second star takes 90% of the samples in every core, and the third 90% of the cliff. All are judged on the theory that you dug on. With the real history as your theory, any target earns all three. A worse game never lowers a chapter's best. | That the tail of the miners' own seam doesn't count, and that the rest of the lost seam does. How much of the cliff a wrong theory has right. |
+| **The stars are earned.** | A tunnel strikes, for the first star, just when it meets gold that counts on its way or within 3 m of its end, looking every half meter. Only real lost seam can count. The second star takes 90% of the samples in every core, and the third 90% of the cliff. All are judged on the theory that you dug on. With the real history as your theory, any target earns all three. A worse game never lowers a chapter's best. | That the tail of the miners' own seam doesn't count, and that lost seam does if a fault has carried it off or it runs unbroken to a target of the real history. A sliver that does neither can miss, as [Limits](#limits) says. How much of the cliff a wrong theory has right. |
 | **A few holes, and one tunnel.** | A game never has more holes than it's allowed, or two along the same route. A move is made if, and only if, the saved game allows it. An edit or a tunnel is refused if the saved theory isn't the one that it was planned on. After the tunnel, nothing changes the holes, the theory or the tunnel. A save that keeps these rules comes back with the same holes and tunnel. | How many holes each chapter allows. That the page saves only by such moves, and asks before it digs. |
 | **A hard game keeps its limits.** | A hard game is allowed just one hole fewer than usual, and no move gives it more, or a tunnel over 50 m. The first hole or tunnel fixes whether a game is hard, and a theory doesn't. Until then, it's whichever was asked for. But a cliff whose real history has no target within 50 m is never hard. | That the address asks for the right kind and is put right, which cliffs the buttons pick, the ring and the words, and that old saves are usual. That the rock is the same, though the generator is never told the kind of game. |
 | **A seed always means the same cliff.** | Nothing. | 61 cliffs in each chapter, with three cores from each, match a record in game/seeds.tests. A finished game, written out as it's saved, keeps its stars. |
@@ -57,8 +57,9 @@ Three gaps are shared by all the rules:
 | **Ties join like contacts.** | Each tie joins two ordinary contacts of the same rocks, one from each core, and every such pair has a tie. | That no pair has two, and a tie's figures and its line. |
 | **Reading a log tells no secrets, and changes nothing.** | Opening, tying and closing never touch what's saved. | That a log tells no secrets, though it's worked out from only the cores and a theory. That its controls change nothing else, and that it gets no further than the bit has. |
 
-The notes on missing and repeated beds, the places of the cores' letters, the caption, the key, the
-replay and all the controls are only tested.
+The notes on missing and repeated beds, the places of labels and letters, the spoken lists, the
+caption, the key, the replay, all the controls and the rules for [small screens](#small-screens) are
+only tested.
 
 ## Hard games
 
@@ -101,10 +102,11 @@ These must always hold:
 - A tie joins each ordinary contact to every one of the same two rocks in the other core. If its
   ends are under 5 m apart east to west, it gives only their difference in height.
 - Ties go when the log closes, and opening another cliff closes it.
-- The tray's notes follow the log, and a core's spoken list names every row, in order, basalt included.
-- For the "Repeated" note alone, a row under 2 m thick doesn't count, even of gold, unless one of its
-  own contacts is marked "Fault" or "Erosion or a fault". Rows of one rock that are then neighbors
-  are one bed, as they are across a dike.
+- The tray's notes follow the log, and a core's spoken list names every row, in order, basalt
+  included.
+- For the "Repeated" note alone, a row under 2 m thick doesn't count, even of gold, unless one of
+  its own contacts is marked "Fault" or "Erosion or a fault". Rows of one rock that are then
+  neighbors are one bed, as they are across a dike.
 - Core letters cover neither each other, the scale nor a knob's label. At any size, the caption
   doesn't hide the rig, and no rock is alone on a line of the key.
 
@@ -117,15 +119,16 @@ Where the rules left a choice:
   the hills out of a log, and still gives the slip when a theory has a contact in the sky.
 - A stretch that has taken in a flicker is itself merged, if it's still under 2 m and has the same
   rock on both sides.
-- A thickness is the difference of two depths as they're shown, so a log's figures add up. The
-  rules about 2 m go by the depths before rounding, so a row that's shown as 2.0 m can be just under.
+- A thickness is the difference of two depths as they're shown, so a log's figures add up. The rules
+  about 2 m go by the depths before rounding, so a row that's shown as 2.0 m can be just under.
 - Opening another core's log drops the ties.
 - Pebble bed is lilac on the cliff too, so that the key stays true.
 
 These must always hold:
 
 - Logs and ties depend only on the cores and the theory, and tell nothing else of the hidden rock.
-- A core's notes and spoken list follow from its log alone, and tell nothing else of the hidden rock.
+- A core's notes and spoken list follow from its log alone, and tell nothing else of the hidden
+  rock.
 - A log's rows cover its core with no gap or overlap, and keep all its gold. "Fault" always marks a
   real fault, and the real history agrees at every ordinary contact.
 - Reading logs changes no hole, theory, score or save.
@@ -145,9 +148,11 @@ Where the rules left a choice:
 - Adding an event scrolls to its sliders. If that hides its button, the first one takes the focus.
 - In an upright window under 420 pixels high, the cliff scrolls away, to leave room for the verdict.
 - Labels go on top of lines and knobs. Each steps aside from those before it: the scale, "shaft",
-  "old tunnel", and then the rest. "real" and "your theory" go when their side is too narrow for them.
-- Beside a log on a small phone, the scale along the foot may number only the hundreds. In a window
-  under 480 pixels wide, the log is never beside the cliff.
+  "old tunnel", and then the rest. "real" and "your theory" go when their side is too narrow for
+  them.
+- Where the numbers along the foot would run together, as beside a log on a small phone, only the
+  hundreds have one.
+- In a window under 480 pixels wide, the log is never beside the cliff.
 
 This must always hold:
 
@@ -176,6 +181,8 @@ This must always hold:
   three do. In chapter 6's cliff 5960, erosion has only worn the seam thin, so a tunnel straight on
   strikes. In chapter 3's cliffs 5954 and 6178, the fault has left one against the other. They stay,
   since throwing them out would change the rock under their saves and links.
+- **A sliver of lost seam that no fault carried off can miss.** In chapter 5's cliff 8, a tunnel to
+  13 m east and 3 m down from the wall ends in gold behind the dike, and isn't a strike.
 - **Games are saved together,** as one value, and a browser has no lock on that. So if two tabs save
   within about 5 ms, one move is lost, even if they're on different cliffs. And if one game is
   damaged, they all start afresh.

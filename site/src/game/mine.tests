@@ -146,6 +146,14 @@ test "that holds of the longest tails, behind a dike, and close by the old tunne
   expect_only_the_lost_seam_strikes(generator.generate(chapter, seed))
 }
 
+test "a sliver of lost seam that no fault carried off can miss" {
+  mine = generator.generate(:dike, 8)
+  sliver = mine.workings.face().moved(13 * meter, -3 * meter)
+  expect mine.workings.is_lost_seam(mine.events, sliver)
+  expect not is_faulted_between(mine.events, mine.workings.face(), sliver)
+  expect not mine.strikes(sliver)
+}
+
 test "seam is lost once it's more than 8 m from the old tunnel, or from its end" {
   workings = dropped().workings
   expect not workings.is_lost_seam([], at(208, 100))
