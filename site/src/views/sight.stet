@@ -9,16 +9,21 @@ const small_screen = "(max-width: 860px), (max-height: 599px)"
 var is_button_down = false
 
 pub fn watch_focus() {
-  document.on_mousedown(_ => @is_button_down = true)
-  document.on_mouseup(_ => @is_button_down = false)
-
   // Scrolling in the middle of a press would take the control from under the pointer.
   document.on_focusin(_ => if not @is_button_down { reveal_focus() })
-  document.on_click(_ => if is_control_focused() { reveal_focus() })
+  document.on_mousedown(_ => @is_button_down = true)
+  document.on_mouseup(_ => {
+    @is_button_down = false
+    reveal_control()
+  })
+
+  // A click may move things. But one on the stages' tabs isn't heard here.
+  document.on_click(_ => reveal_control())
 }
 
-fn is_control_focused() -> Bool {
-  document.query_selector(":is(button, input):focus") is not none
+// A press on a panel's text gives the panel the focus, which is no reason to scroll.
+fn reveal_control() {
+  if document.query_selector(":is(button, input):focus") is not none { reveal_focus() }
 }
 
 action reveal_focus() {

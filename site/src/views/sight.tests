@@ -184,3 +184,36 @@ test "a new event's sliders are shown, and on a small screen they take the focus
   tab.press_in("Add Tilt", "enter")
   expect is_in_sight(tab, height, ".dials") and tab.is_focused(focused)
 }
+
+test "a control that's half behind the cliff can be pressed, and then comes out" {
+  set_time_limit(120s)
+  tab = open_on_phone(360, 640)
+  is_by_finger = each(false, true)
+  for (target, state) in [
+    ("Tunnel, 60 m", "aria-pressed"), ("2. Explain", "aria-selected"),
+    ("1. Drill", "aria-selected"),
+  ] {
+    scroll_up_to_cliff(tab, target)
+    (box, cliff) = (tab.bounding_box(target), tab.bounding_box(css(".plate")))
+    tab.scroll_by(css("canvas"), 0.0, box.y - cliff.y - cliff.height + 15.0)
+    expect tab.bounding_box(target).overlaps(tab.bounding_box(css(".plate")))
+
+    // This is measured in the page, since a step would scroll to a smaller target.
+    page = tab.bounding_box(css("main"))
+    (x, y) = (box.x + 40.0 - page.x, tab.bounding_box(target).y + 18.0 - page.y)
+    if is_by_finger {
+      tab.finger_down(css("main"), x, y)
+      tab.finger_up()
+    } else {
+      tab.point_at(css("main"), x, y)
+      tab.pointer_down()
+      wait(300ms)
+      expect tab.bounding_box(target).overlaps(tab.bounding_box(css(".plate")))
+      tab.pointer_up()
+    }
+
+    wait(1s)
+    expect tab.attribute(target, state) == "true" and tab.is_focused(target)
+    expect is_in_sight(tab, 640, ":focus")
+  }
+}
