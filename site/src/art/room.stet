@@ -41,7 +41,7 @@ pub fn Patch.pushed_within(self, other: Patch) -> Patch {
 
 // The ways that a mark can be moved, in quarters of its height, from the shortest up.
 const moves: List<(Int, Int)> = List
-  .filled_by(41 * 41, i => (i % 41 - 20, 20 - i / 41))
+  .filled_by(61 * 61, i => (i % 61 - 30, 30 - i / 61))
   .sorted_by(((east, up)) => east * east + up * up)
 
 // Puts each mark in turn as near as it can be to where it's wanted, clear of what's taken and of

@@ -115,3 +115,10 @@ test "so are those of the knobs, the tunnel and the finale" (played: Chapter, se
     "No gold",
   ])
 }
+
+test "every label finds room among the knobs, on the smallest canvas" {
+  seed = each(12865, 384871, 580585)
+  dug = riddled(:deep, seed, 0)
+  guide = grips.guide(dug.mine.events, seed % 6, dug.mine.workings.face())
+  expect_legible(scene_of(dug, :knobs(guide)), ["place", "lean"])
+}
