@@ -23,6 +23,7 @@ pub fn open_on_phone(width: Int, height: Int, address: Str = "/") -> BrowserTab 
   tab
 }
 
+pub const usual_wall = "/?chapter=wall&cliff=3"
 pub const hard_wall = "/?chapter=wall&cliff=3&hard=1"
 
 pub fn heading(tab: BrowserTab) -> Text { tab.texts(css("hgroup .eyebrow"))[0] }
@@ -96,9 +97,37 @@ pub fn is_tinged_red(tab: BrowserTab, x: Int, y: Int) -> Bool {
   seen.r - seen.g > 80
 }
 
-pub fn dig(tab: BrowserTab) {
+// Stops at the question, "Dig the final tunnel?".
+pub fn ask_to_dig(tab: BrowserTab) {
   tab.click("3. Tunnel")
   tab.click("Dig the final tunnel")
+}
+
+// Answers the question, and doesn't wait for the miners.
+pub fn start_digging(tab: BrowserTab) {
+  ask_to_dig(tab)
   tab.click("Dig")
+}
+
+pub fn dig(tab: BrowserTab) {
+  start_digging(tab)
   wait(5s)
+}
+
+// What the desk can show, in the order of a game. There's no way back from the verdict.
+pub type Panel = drill | explain | tunnel | verdict
+
+pub fn go_to(tab: BrowserTab, panel: Panel) {
+  match panel {
+    :drill => tab.click("1. Drill")
+    :explain => tab.click("2. Explain")
+    :tunnel => tab.click("3. Tunnel")
+    :verdict => dig(tab)
+  }
+}
+
+// A game as it's saved, with upright holes from the surface at these many meters east.
+pub fn saved_game(places: [Int], is_hard: Bool = false) -> Text {
+  holes = places.map(x => `{"rig":"surface","x":X,"bearing":0}`.replace("X", "{x * 100}"))
+  `{"holes":[HOLES],"is_hard":HARD}`.replace("HOLES", holes.join(",")).replace("HARD", "{is_hard}")
 }

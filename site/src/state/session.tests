@@ -1,5 +1,8 @@
 import test_tabs { BrowserTab, css, open_blank_tab, role, wait }
-import ../helpers { add, add_fault, dig, drill_at, hard_wall, heading, open, shows, steps }
+import ../helpers {
+  add, add_fault, ask_to_dig, dig, drill_at, hard_wall, heading, open, readings, saved_game, shows,
+  start_digging, steps, usual_wall,
+}
 
 with test_tabs
 
@@ -15,9 +18,7 @@ test "a reload keeps the cores and the theory" {
 
 test "a reload in the middle of the dig doesn't give the tunnel back" {
   tab = open()
-  tab.click("3. Tunnel")
-  tab.click("Dig the final tunnel")
-  tab.click("Dig")
+  start_digging(tab)
   tab.reload()
   expect tab.is_visible("Nothing but bare rock.") and shows(tab, 360, 85, :sandstone)
 }
@@ -81,9 +82,7 @@ test "a new cliff in the middle of drilling starts clean, and Back returns to th
 
 test "leaving in the middle of the dig doesn't leave the miners digging for ever" {
   tab = open()
-  tab.click("3. Tunnel")
-  tab.click("Dig the final tunnel")
-  tab.click("Dig")
+  start_digging(tab)
   wait(600ms)
   tab.click("New cliff")
   tab.back()
@@ -93,8 +92,7 @@ test "leaving in the middle of the dig doesn't leave the miners digging for ever
 test "going Back while the question is open digs nothing" {
   tab = open()
   tab.click("New cliff")
-  tab.click("3. Tunnel")
-  tab.click("Dig the final tunnel")
+  ask_to_dig(tab)
   tab.back()
   wait(1s)
   expect not tab.is_visible(role(:dialog)) and tab.is_visible("3 of 3 boreholes left")
@@ -118,8 +116,7 @@ test "two tabs share the holes, the theory and the one tunnel" {
   add(first, "Tilt")
   add(second, "Dike")
   expect steps(first).size == 2 and first.is_disabled("Undo")
-  first.click("3. Tunnel")
-  first.click("Dig the final tunnel")
+  ask_to_dig(first)
   dig(second)
   dug = second.stored(:local, "games")
   first.click("Dig")
@@ -144,8 +141,7 @@ test "a tab that has missed the tunnel can't drill, change the theory or dig ano
 
 test "a tab that has missed the last hole can't drill another" {
   tab = open()
-  spent = [240, 280, 320].map(x => `{"rig":"surface","x":X,"bearing":0}`.replace("X", "{x * 100}"))
-  _ = miss_save(tab, `{"holes":[HOLES]}`.replace("HOLES", spent.join(",")))
+  _ = miss_save(tab, saved_game([240, 280, 320]))
   tab.click("Drill here")
   expect tab.is_visible("0 of 3 boreholes left")
   expect not (tab.stored(:local, "games") else "").contains("26000")
@@ -173,9 +169,7 @@ test "a tab that has missed a change to the theory doesn't write over it" {
 test "a tab that has missed a change to the theory doesn't spend the tunnel on it unseen" {
   tab = open()
   _ = miss_save(tab, other_theory)
-  tab.click("3. Tunnel")
-  tab.click("Dig the final tunnel")
-  tab.click("Dig")
+  start_digging(tab)
   expect tab.is_visible("1. Drill") and tab.has_text(css(".toast"), "another tab")
   dig(tab)
   expect tab.texts(css(".story li"))[1..] == ["Dike at 50 m, upright", "Erosion to 150 m"]
@@ -184,8 +178,7 @@ test "a tab that has missed a change to the theory doesn't spend the tunnel on i
 test "a tunnel isn't dug if another tab changes the theory while the question is open" {
   set_time_limit(120s)
   (first, second) = (open(), open())
-  first.click("3. Tunnel")
-  first.click("Dig the final tunnel")
+  ask_to_dig(first)
   add(second, each("Dike", "Fault"))
   first.click("Dig")
   expect first.is_visible("1. Drill") and first.has_text(css(".toast"), "another tab")
@@ -212,7 +205,10 @@ test "the game can be played when nothing can be saved" {
   expect tab.is_visible("Your theory matched 4 of 4 cores.")
 }
 
-const usual_wall = "/?chapter=wall&cliff=3"
+fn choose_first_chapter(tab: BrowserTab) {
+  tab.click("Chapters")
+  tab.click(css("[role=menuitem]", text: "1. The Wall ☆☆☆"))
+}
 
 test "a hard game has a hole fewer, in the same rock, and can be reloaded and shared" {
   set_time_limit(120s)
@@ -238,8 +234,7 @@ test "a game that was begun as a hard one stays so, and its address is put right
     expect tab.address() == hard_wall and tab.is_visible("1 of 2 boreholes left")
   }
 
-  tab.click("Chapters")
-  tab.click(css("[role=menuitem]", text: "1. The Wall ☆☆☆"))
+  choose_first_chapter(tab)
   expect tab.address() == hard_wall and heading(tab) == "Chapter 1 · Cliff 3 · Hard"
 }
 
@@ -262,8 +257,7 @@ test "a theory fixes nothing, and only hard=1 means hard" {
   tab.click("2. Explain")
   expect steps(tab) == ["1. Fault at 211 m, leans 24° east, east down 44 m"]
   tab.visit(hard_wall)
-  tab.click("Chapters")
-  tab.click(css("[role=menuitem]", text: "1. The Wall ☆☆☆"))
+  choose_first_chapter(tab)
   expect tab.address() == usual_wall and tab.is_visible("3 of 3 boreholes left")
 }
 
@@ -285,14 +279,9 @@ test "the first tab to drill fixes the game in both" {
   }
 }
 
-fn hard_game(places: [Int]) -> Text {
-  spent = places.map(x => `{"rig":"surface","x":X,"bearing":0}`.replace("X", "{x * 100}"))
-  `{"holes":[HOLES],"is_hard":true}`.replace("HOLES", spent.join(","))
-}
-
 test "a usual tab that has missed a hard game's last hole can't drill another" {
   tab = open()
-  saved = miss_save(tab, hard_game([120, 300]))
+  saved = miss_save(tab, saved_game([120, 300], is_hard: true))
   tab.click("Drill here")
   expect tab.stored(:local, "games") == saved
   expect tab.is_visible("0 of 2 boreholes left") and tab.address() == hard_wall
@@ -302,20 +291,17 @@ test "a usual tab that has missed a hard game's start can't dig beyond 50 m" {
   tab = open()
   tab.click("3. Tunnel")
   tab.type("Target", "60")
-  expect helpers.readings(tab) == ["69 m east, 0 m up"]
-  saved = miss_save(tab, hard_game([120]))
-  tab.click("Dig the final tunnel")
-  tab.click("Dig")
+  expect readings(tab) == ["69 m east, 0 m up"]
+  saved = miss_save(tab, saved_game([120], is_hard: true))
+  start_digging(tab)
   expect tab.stored(:local, "games") == saved and tab.has_text(css(".toast"), "too long")
-  expect helpers.readings(tab) == ["50 m east, 0 m up"] and tab.address() == hard_wall
+  expect readings(tab) == ["50 m east, 0 m up"] and tab.address() == hard_wall
 }
 
 test "going Back to a hard game while the question is open digs nothing" {
   tab = open(hard_wall)
-  tab.click("Chapters")
-  tab.click(css("[role=menuitem]", text: "1. The Wall ☆☆☆"))
-  tab.click("3. Tunnel")
-  tab.click("Dig the final tunnel")
+  choose_first_chapter(tab)
+  ask_to_dig(tab)
   tab.back()
   wait(1s)
   expect not tab.is_visible(role(:dialog)) and tab.address() == hard_wall

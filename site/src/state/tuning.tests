@@ -1,5 +1,5 @@
 import test_tabs { css, wait }
-import ../helpers { add_fault, drill_at, open }
+import ../helpers { add_fault, drill_at, open, start_digging }
 
 with test_tabs
 
@@ -25,10 +25,7 @@ test "whatever happens while Fine-tune works, it reports only a gain that it has
   match each(interruptions) {
     :dig => {
       tab.click("3. Tunnel")
-      if tab.is_enabled("Dig the final tunnel") {
-        tab.click("Dig the final tunnel")
-        tab.click("Dig")
-      }
+      if tab.is_enabled("Dig the final tunnel") { start_digging(tab) }
     }
     :dig_elsewhere(is_heard) => {
       dug = saved.replace(`"steps"`, `"target":{"x":23700,"y":6000},"steps"`)

@@ -1,6 +1,6 @@
 // The controls fit their panels.
 import test_tabs { BrowserTab, css }
-import ../helpers { add, dig, drill_at, open_on_phone }
+import ../helpers { Panel, add, drill_at, go_to, open_on_phone }
 
 with test_tabs
 
@@ -23,8 +23,8 @@ test "beside a log on a phone, the six events' buttons fit their panel" {
   expect_to_fit(tab, ".panel", ".palette-of-events button")
 }
 
-// Phones both ways round, and windows on each side of the style sheet's limits.
-const windows: List<(Int, Int)> = [
+// Panels are narrowest on phones, either way round, and on each side of a change of layout.
+const tight_windows: List<(Int, Int)> = [
   (320, 320), (320, 568), (344, 740), (360, 640), (412, 780), (400, 320), (479, 320), (480, 320),
   (568, 320), (640, 360), (667, 375), (740, 360), (780, 360), (844, 390), (860, 861), (861, 599),
   (861, 600), (932, 430), (1200, 600),
@@ -33,7 +33,7 @@ const windows: List<(Int, Int)> = [
 const controls = "a, button, input, select"
 
 fn expect_all_to_fit(tab: BrowserTab) {
-  for (width, height) in windows {
+  for (width, height) in tight_windows {
     tab.resize(width, height)
     for panel in [".masthead", "aside", ".panel", ".tray"] { expect_to_fit(tab, panel, controls) }
 
@@ -55,8 +55,7 @@ test "every control fits its panel, in any window and at every stage, with a log
     tab.type("Tie to", "Shaft")
   }
 
-  stage = each("1. Drill", "2. Explain", "3. Tunnel", "")
-  if stage == "" { dig(tab) } else { tab.click(stage) }
+  go_to(tab, each(Panel.all))
   expect_all_to_fit(tab)
 }
 

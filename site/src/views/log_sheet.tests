@@ -1,11 +1,11 @@
-import test_tabs { BrowserTab, css, open_blank_tab, wait }
-import ../helpers { add_fault, dig, drill_at, open, set_meters }
+import test_tabs { BrowserTab, css, wait }
+import ../helpers { Panel, add_fault, drill_at, go_to, open, open_on_phone, set_meters }
 
 with test_tabs
 
 fn beds(tab: BrowserTab) -> List<Text> { tab.texts(css(".bed")) }
 
-fn notes(tab: BrowserTab) -> List<Text> { tab.texts(css(".contact")) }
+fn contact_notes(tab: BrowserTab) -> List<Text> { tab.texts(css(".contact")) }
 
 fn times(count: Size, text: Str) -> List<Text> { List<Text>.filled(count, text) }
 
@@ -22,11 +22,11 @@ test "a log measures each bed, and says how the theory does as it's edited" {
     == "Siltstone, Marl, Mudstone, Bluestone, Sandstone, Shale, Gold seam, Limestone, Redstone"
   expect beds(tab)[6] == "Gold seam 6.0 m thick Depth 150.0 m, height 58.5 m"
   expect beds(tab)[8] == "Redstone 4.0 m thick Depth 176.0 m, height 32.5 m"
-  expect notes(tab) == times(8, "Your theory has it 44 m higher")
+  expect contact_notes(tab) == times(8, "Your theory has it 44 m higher")
   add_fault(tab, 24, -50)
-  expect notes(tab) == times(8, "Your theory has it 6 m lower")
+  expect contact_notes(tab) == times(8, "Your theory has it 6 m lower")
   set_meters(tab, "Slip", -44)
-  expect notes(tab) == times(8, "Your theory agrees")
+  expect contact_notes(tab) == times(8, "Your theory agrees")
 }
 
 test "a log marks the fault that its core crosses, and the tunnel's is one row" {
@@ -35,10 +35,11 @@ test "a log marks the fault that its core crosses, and the tunnel's is one row" 
   expect beds(tab).size == 12 and beds(tab)[4].starts_with("Sandstone")
   expect tab.texts(css(".column li"))[5]
     == "Fault Mudstone 6.5 m thick Depth 89.0 m, height 120.0 m"
-  expect notes(tab)
+  expect contact_notes(tab)
     == times(4, "Your theory agrees") + ["Fault"] + times(6, "Your theory has it 44 m higher")
   tab.click("Log of Tunnel")
-  expect beds(tab) == ["Gold seam 171.0 m thick Depth 0.0 m, height 100.0 m"] and notes(tab) == []
+  expect beds(tab) == ["Gold seam 171.0 m thick Depth 0.0 m, height 100.0 m"]
+    and contact_notes(tab) == []
   tab.click("Log of Tunnel")
   expect tab.count(css(".log")) == 0
 }
@@ -60,12 +61,12 @@ test "a log keeps a sliver of gold, and marks where a flood's beds lie on old on
   tab.click("Log of Core A")
   gold =
     beds(tab).find("Gold seam 1.5 m thick Depth 80.5 m, height 117.0 m") else panic("it has a row")
-  expect beds(tab)[gold - 1].starts_with("Bluestone") and notes(tab)[gold - 1] == "Fault"
+  expect beds(tab)[gold - 1].starts_with("Bluestone") and contact_notes(tab)[gold - 1] == "Fault"
   expect tab.name_of(css(".core:nth-child(4) .strips")).contains("bluestone, gold seam")
   tab.click("Log of Core B")
   expect tab.texts(css(".bed b"))[..4].join(", ") == "Chalk, Pebble bed, Mudstone, Bluestone"
   expect beds(tab)[1].contains("Depth 40.5 m") and beds(tab)[2].contains("Depth 55.5 m")
-  expect notes(tab)[..3] == [
+  expect contact_notes(tab)[..3] == [
     "Your theory has none above or below",
     "Erosion or a fault",
     "Your theory has it 15 m higher",
@@ -79,7 +80,8 @@ test "a log marks a dike at both ends" {
   dike = beds(tab).find_where(text => text.starts_with("Basalt 40.0 m thick Depth 44.0 m"))
     else panic("it has a row")
   expect beds(tab)[dike + 1].starts_with("Gold seam 4.0 m thick")
-  expect notes(tab)[dike - 1..dike + 1] == ["Dike", "Dike"] and not notes(tab).has("Fault")
+  expect contact_notes(tab)[dike - 1..dike + 1] == ["Dike", "Dike"]
+    and not contact_notes(tab).has("Fault")
 }
 
 test "a log runs upward from the tunnel, and another cliff closes it" {
@@ -94,7 +96,7 @@ test "a log runs upward from the tunnel, and another cliff closes it" {
     "Bluestone 17.0 m thick Depth 41.0 m, height 141.0 m",
     "Mudstone 2.0 m thick Depth 58.0 m, height 158.0 m",
   ]
-  expect notes(tab) == times(4, "Your theory agrees")
+  expect contact_notes(tab) == times(4, "Your theory agrees")
 
   // Every cliff has a shaft, so its log could have stayed.
   tab.click("Log of Shaft")
@@ -126,10 +128,7 @@ test "the keyboard opens a log and closes it, and the focus follows" {
 }
 
 test "a finger opens a log and closes it" {
-  tab = open_blank_tab()
-  tab.add_touch_screen()
-  tab.resize(360, 740)
-  tab.visit("/")
+  tab = open_on_phone(360, 740)
   tab.tap("Log of Shaft")
   expect beds(tab).size == 6
   tab.tap("Close the log")
@@ -147,11 +146,11 @@ test "a log can be read at every stage and after the tunnel, and that changes no
   tab = open()
   drill_at(tab, 300)
   add_fault(tab, 24, -44)
-  for stage in ["1. Drill", "2. Explain", "3. Tunnel", ""] {
-    if stage == "" { dig(tab) } else { tab.click(stage) }
+  for panel in Panel.all {
+    go_to(tab, panel)
     before = game_of(tab)
     tab.click("Log of Core A")
-    expect notes(tab) == times(8, "Your theory agrees") and game_of(tab) == before
+    expect contact_notes(tab) == times(8, "Your theory agrees") and game_of(tab) == before
     tab.click("Close the log")
     expect game_of(tab) == before
   }

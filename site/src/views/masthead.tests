@@ -1,7 +1,7 @@
-import test_tabs { BrowserTab, css, wait }
+import test_tabs { BrowserTab, css }
 import ../game/chapter { Seed }
 import ../game/generator
-import ../helpers { add_fault, dig, hard_wall, heading, open }
+import ../helpers { add_fault, dig, hard_wall, heading, open, saved_game }
 
 with test_tabs
 
@@ -42,12 +42,8 @@ const first_drawn = 359_800
 test "a random cliff isn't one that's fixed the other way" {
   (button, is_fixed_hard) = (each("Hard cliff", "New cliff"), each(true, false))
   tab = open()
-  games = `{"wall SEED":{"holes":[{"rig":"surface","x":30000,"bearing":0}],"is_hard":HARD}}`
-  tab.store(
-    :local,
-    "games",
-    games.replace("SEED", "{first_drawn}").replace("HARD", "{is_fixed_hard}"),
-  )
+  game = saved_game([300], is_hard: is_fixed_hard)
+  tab.store(:local, "games", "\{\"wall {first_drawn}\":{game}}")
   tab.click(button)
   is_hard = button == "Hard cliff"
   expect heading(tab).ends_with("Hard") == is_hard

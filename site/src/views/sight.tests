@@ -1,6 +1,9 @@
 // The verdict and the focus are in the window, and aren't behind the cliff.
 import test_tabs { BrowserTab, css, wait }
-import ../helpers { add, add_fault, dig, drill_at, open, open_on_phone, set_meters }
+import ../helpers {
+  Panel, add, add_fault, dig, drill_at, go_to, open, open_on_phone, set_meters, start_digging,
+  usual_wall,
+}
 
 with test_tabs
 
@@ -27,7 +30,7 @@ fn scroll_up_to_cliff(tab: BrowserTab, target: Str) {
 test "on a phone, the verdict and the stars come up below the cliff" {
   set_time_limit(120s)
   (width, height, holes) = each((360, 640, 1), (375, 553, 3), (390, 664, 3))
-  tab = open_on_phone(width, height, "/?chapter=wall&cliff=3")
+  tab = open_on_phone(width, height, usual_wall)
   tab.tap("Drill here")
   wait(2s)
   for x in [120, 220][..holes - 1] { drill_at(tab, x) }
@@ -46,7 +49,7 @@ test "on a phone, the verdict and the stars come up below the cliff" {
 }
 
 test "in a tall, narrow window, Shift+Tab doesn't take the focus behind the cliff" {
-  tab = open("/?chapter=wall&cliff=3")
+  tab = open(usual_wall)
   tab.resize(683, 768)
   tab.focus(css("canvas"))
   for (key, goal) in [("tab", "Log of Wall"), ("shift+tab", "1. Drill")] {
@@ -57,22 +60,23 @@ test "in a tall, narrow window, Shift+Tab doesn't take the focus behind the clif
   }
 }
 
-// Phones both ways round, and windows on each side of the style sheet's limits.
-const windows: List<(Int, Int)> = [
+// The cliff sticks to the top of the upright ones, from the lowest that it can to the widest. It
+// scrolls away in the rest of the small ones, and in the last two the desk scrolls by itself.
+const scrolling_windows: List<(Int, Int)> = [
   (320, 320), (320, 420), (320, 568), (420, 420), (360, 640), (683, 768), (860, 860), (480, 320),
   (667, 375), (932, 430), (861, 600), (1366, 768),
 ]
 
 test "in any window, the verdict comes up in sight, however the page was scrolled" {
   set_time_limit(120s)
-  (width, height) = each(windows)
+  (width, height) = each(scrolling_windows)
   (scroll, has_log) = each((0.0, false), (5000.0, false), (5000.0, true))
   tab = open_on_phone(width, height)
 
   // A wrong theory has the longest verdict.
   add_fault(tab, 0, -20)
   if has_log { tab.click("Log of Shaft") }
-  for target in ["3. Tunnel", "Dig the final tunnel", "Dig"] { tab.click(target) }
+  start_digging(tab)
   tab.scroll_by(css("aside"), 0.0, -5000.0)
   tab.scroll_by(css("h1"), 0.0, scroll)
   wait(5s)
@@ -124,8 +128,8 @@ test "at every stage, each control that Tab or Shift+Tab comes to is in sight" {
   (width, height) = each((320, 568), (683, 768))
   tab = open_with_long_theory(width, height)
   if each(false, true) { tab.click("Log of Core A") }
-  for stage in ["1. Drill", "2. Explain", "3. Tunnel", ""] {
-    if stage == "" { dig(tab) } else { tab.click(stage) }
+  for panel in Panel.all {
+    go_to(tab, panel)
     tab.focus("Chapters")
     for (key, goal) in [("tab", "Log of Core A"), ("shift+tab", "Chapters")] {
       while not tab.is_focused(goal) {

@@ -1,5 +1,5 @@
 import test_tabs { BrowserTab, css }
-import ../helpers { add_fault, drill_at, open, pixels, point }
+import ../helpers { add_fault, drill_at, open, pixels, point, usual_wall }
 
 with test_tabs
 
@@ -36,10 +36,10 @@ test "a core that crosses the fault says which beds are missing or repeated" {
   expect tab.texts(css(".core p")) == ["Repeated: mudstone, bluestone, sandstone"]
   tab.click("Tunnel, 60 m")
   drill_at(tab, 200, bearing: 90)
-  expect tab.texts(css(".core:last-child p")) == ["Missing: sandstone, shale"]
+  expect last_core_notes(tab) == ["Missing: sandstone, shale"]
 }
 
-fn notes(tab: BrowserTab) -> List<Text> { tab.texts(css(".core:last-child p")) }
+fn last_core_notes(tab: BrowserTab) -> List<Text> { tab.texts(css(".core:last-child p")) }
 
 // The rocks and thicknesses in the first borehole's log.
 fn logged(tab: BrowserTab) -> Text {
@@ -55,8 +55,8 @@ test "a sliver beside a dike doesn't make a bed repeated, and keeps its row" {
   tab = open("/?chapter=dike&cliff={cliff}")
   drill_at(tab, x, bearing: bearing)
   expect logged(tab).contains(rows)
-  expect not notes(tab).any(note => note.starts_with("Repeated"))
-  if cliff == 6 { expect notes(tab) == [] }
+  expect not last_core_notes(tab).any(note => note.starts_with("Repeated"))
+  if cliff == 6 { expect last_core_notes(tab) == [] }
 }
 
 test "nor does a sliver of gold, where a hole slants out of the seam" {
@@ -64,17 +64,17 @@ test "nor does a sliver of gold, where a hole slants out of the seam" {
   tab.click("Tunnel, 60 m")
   drill_at(tab, 80, bearing: 94)
   expect logged(tab) == "Gold seam 38.6, Limestone 2.5, Gold seam 1.0, Limestone 18.0"
-  expect notes(tab) == []
+  expect last_core_notes(tab) == []
 }
 
 test "true repeats are noted, even in thin rows at a fault" {
-  tab = open("/?chapter=wall&cliff=3")
+  tab = open(usual_wall)
   drill_at(tab, 200)
   expect logged(tab).contains("Redstone 1.5, Sandstone 1.5")
-  expect notes(tab) == ["Repeated: sandstone, shale, gold seam, limestone, redstone"]
+  expect last_core_notes(tab) == ["Repeated: sandstone, shale, gold seam, limestone, redstone"]
   tab.visit("/?chapter=thrust&cliff=3")
   drill_at(tab, 200)
-  expect notes(tab) == ["Repeated: sandstone, shale, gold seam, limestone"]
+  expect last_core_notes(tab) == ["Repeated: sandstone, shale, gold seam, limestone"]
 }
 
 test "basalt is spoken, alone or among beds" {
@@ -84,7 +84,7 @@ test "basalt is spoken, alone or among beds" {
   drill_at(tab, 270)
   expect tab.name_of(css(".core:last-child .strips"))
     == "Core A has marl, mudstone, bluestone, basalt, gold seam, limestone, redstone, greensand, slate, granite"
-  expect notes(tab) == ["Missing: sandstone, shale"]
+  expect last_core_notes(tab) == ["Missing: sandstone, shale"]
 }
 
 test "every core is spoken as the rows of its log, in order" {

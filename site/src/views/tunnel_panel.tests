@@ -1,6 +1,7 @@
 import test_tabs { BrowserTab, TestColor, css, role, wait }
 import ../helpers {
-  add_fault, color, dig, drag, drill_at, hard_wall, open, point, readings, shows, suggests_seam,
+  add_fault, ask_to_dig, color, dig, drag, drill_at, hard_wall, open, point, readings, shows,
+  start_digging, suggests_seam,
 }
 
 with test_tabs
@@ -91,8 +92,7 @@ test "there's nowhere to dig if the theory's seam is out of reach" {
 test "the player is warned first, and can turn back" {
   tab = open()
   drill_at(tab, 300)
-  tab.click("3. Tunnel")
-  tab.click("Dig the final tunnel")
+  ask_to_dig(tab)
   expect tab.has_text(role(:dialog), "disagrees with 2 cores. You have 2 boreholes left to drill.")
   tab.click("Not yet")
   wait(5s)
@@ -101,9 +101,7 @@ test "the player is warned first, and can turn back" {
 
 test "the verdict waits until the tunnel gets there" {
   tab = open()
-  tab.click("3. Tunnel")
-  tab.click("Dig the final tunnel")
-  tab.click("Dig")
+  start_digging(tab)
   wait(1s)
   expect tab.is_visible("The miners are digging…") and tab.count(css(".stars")) == 0
   wait(2s)
@@ -113,9 +111,7 @@ test "the verdict waits until the tunnel gets there" {
 test "with reduced motion, the verdict comes at once" {
   tab = open()
   tab.set_reduced_motion(true)
-  tab.click("3. Tunnel")
-  tab.click("Dig the final tunnel")
-  tab.click("Dig")
+  start_digging(tab)
   expect tab.count(css(".stars")) == 1 and shows(tab, 360, 85, :sandstone)
 }
 
