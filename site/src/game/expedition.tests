@@ -1,17 +1,12 @@
-import ../geology/hills { Hills }
+import ../geology/places { at }
 import ../geology/rock { Rock }
 import ./chapter { Chapter }
 import ./generator
+import ./specimens { drop, dropped, from_surface }
 
-const truth: List<Event> = [:fault(200_00, 0, -30_00)]
+const truth: List<Event> = [drop]
 
-fn at(x: Int, y: Int) -> Point { Point { x: x * meter, y: y * meter } }
-
-fn from_surface(x: Int, bearing: Int = 0) -> Hole { Hole { rig: :surface, x: x * meter, bearing } }
-
-fn started() -> Expedition {
-  Expedition(mine.survey(truth, Hills { summit: 0, knoll: 0 }) else panic("it's in reach"), 2)
-}
+fn started() -> Expedition { Expedition(dropped(), 2) }
 
 test "the shaft, the tunnel and the wall are there from the start" {
   cores = started().cores
@@ -49,7 +44,7 @@ test "the tunnel has to end in reach, on the theory's seam" {
 }
 
 test "a hard game's tunnel can go 50 m, and no further" {
-  var expedition = Expedition(started().mine, 2, difficulty: :hard)
+  var expedition = Expedition(dropped(), 2, difficulty: :hard)
   expect not expedition.dig(truth, at(274, 70))
   expect not expedition.dig(truth, at(240, 70).moved(1, 0))
   expect expedition.dig(truth, at(240, 70))

@@ -1,4 +1,5 @@
 import ../geology/dial { kind_of, settings }
+import ./specimens { drop, ground, surveyed }
 
 test "a seed always gives the same mine, and another seed another" {
   chapter = each(Chapter.all)
@@ -20,8 +21,7 @@ test "every plot keeps more than one history in a hundred" {
   for plot in chapter.plots() {
     var rng = random.new(1), kept = 0
     for _ in 0..200 {
-      found =
-        mine.survey(invent(plot, chapter, edit rng), Hills { summit: 0, knoll: 0 }) else continue
+      found = mine.survey(invent(plot, chapter, edit rng), ground) else continue
       if is_good_puzzle(found) { kept += 1 }
       if kept > 2 { break }
     }
@@ -37,7 +37,6 @@ test "a thrust puts the seam above or below the old tunnel" {
 }
 
 test "a history is thrown out if any one of its events leaves next to no trace" {
-  drop = Event.fault(200_00, 0, -30_00)
   expect is_kept([drop]) and is_kept([:tilt(4_0), drop, :dike(300_00, 0)])
 
   // A tilt by nothing, a dike that's half out of the cliff, and a flood with nothing to fill.
@@ -51,6 +50,4 @@ test "a history is thrown out if the seam has hardly moved, or its wall is off t
   expect is_kept([:fault(240_00, 0, -30_00)]) and not is_kept([:fault(241_00, 0, -30_00)])
 }
 
-fn is_kept(events: [Event]) -> Bool {
-  is_good_puzzle(mine.survey(events, Hills { summit: 0, knoll: 0 }) else panic("it's in reach"))
-}
+fn is_kept(events: [Event]) -> Bool { is_good_puzzle(surveyed(events)) }

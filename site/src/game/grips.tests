@@ -1,11 +1,10 @@
 import ../geology/dial { settings }
 import ../geology/event { Easting, Throw }
 import ../geology/history { rock_at }
+import ../geology/places { at }
 import ../geology/rock { Rock }
 
 const face = Point { x: 200_00, y: 130_00 }
-
-fn at(x: Int, y: Int) -> Point { Point { x: x * meter, y: y * meter } }
 
 fn on_notches(event: Event) -> Event {
   var snapped = event

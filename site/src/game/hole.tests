@@ -1,7 +1,6 @@
 import ../geology/hills { Hills }
+import ../geology/places { at }
 import ./path
-
-fn at(x: Int, y: Int) -> Point { Point { x: x * meter, y: y * meter } }
 
 // The ground is 212 m up at x = 200 m, and the tunnel ends below that, 150 m up.
 fn level_workings() -> Workings {

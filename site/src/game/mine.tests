@@ -1,15 +1,7 @@
-import ../geology/point { meter }
+import ../geology/places { at }
 import ./chapter { Chapter }
 import ./generator
-
-const ground = Hills { summit: 0, knoll: 0 }
-
-fn at(x: Int, y: Int) -> Point { Point { x: x * meter, y: y * meter } }
-
-// The seam stops at 200 m, and goes on 30 m lower.
-fn dropped() -> Mine {
-  survey([:fault(200_00, 0, -30_00)], ground) else panic("it's in reach")
-}
+import ./specimens { dropped, ground, surveyed }
 
 test "the miners follow the seam as far as the fault" {
   expect dropped().workings.tunnel == path.between(at(40, 100), at(200, 100))
@@ -17,7 +9,7 @@ test "the miners follow the seam as far as the fault" {
 
 test "they follow it over a fold" {
   events: List<Event> = [:fold(140_00, 20_00, 200_00), :fault(240_00, 0, -30_00)]
-  mine = survey(events, ground) else panic("it's in reach")
+  mine = surveyed(events)
   expect mine.workings.tunnel_at(140 * meter) == at(140, 140)
   expect mine.workings.face() == at(240, 100)
 }
@@ -34,9 +26,7 @@ test "a hard game's targets stop at 50 m" {
   expect mine.workings.targets(mine.events, :usual) == mine.lost_seam
 }
 
-fn suits_hard(slip: Int) -> Bool {
-  (survey([:fault(200_00, 24_0, slip * meter)], ground) else panic("it's in reach")).suits(:hard)
-}
+fn suits_hard(slip: Int) -> Bool { surveyed([:fault(200_00, 24_0, slip * meter)]).suits(:hard) }
 
 test suits_hard {
   -49 => true

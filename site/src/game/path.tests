@@ -1,13 +1,16 @@
-fn at(x: Int, y: Int) -> Point { Point { x, y } }
+// Unlike other tests, these give their points in centimeters.
+fn spot(x: Int, y: Int) -> Point { Point { x, y } }
 
-expect between(at(10, -20), at(0, 0)) == [at(0, 0)]
-expect between(at(0, 100), at(0, 0)) == [at(0, 100), at(0, 50), at(0, 0)]
-expect between(at(0, 0), at(100, -50)) == [at(0, 0), at(50, 0), at(50, -50), at(100, -50)]
+expect between(spot(10, -20), spot(0, 0)) == [spot(0, 0)]
+expect between(spot(0, 100), spot(0, 0)) == [spot(0, 100), spot(0, 50), spot(0, 0)]
+
+expect between(spot(0, 0), spot(100, -50))
+  == [spot(0, 0), spot(50, 0), spot(50, -50), spot(100, -50)]
 
 test "a path strays less than a cell from its line" (x: i16, y: i16) {
-  end = snap(at(x, y))
-  length = end.distance(at(0, 0))
-  for place in between(at(0, 0), end) {
+  end = snap(spot(x, y))
+  length = end.distance(spot(0, 0))
+  for place in between(spot(0, 0), end) {
     expect (place.x * end.y - place.y * end.x).abs() <= cell * length
   }
 }
@@ -18,8 +21,8 @@ test "a path from west to east shares a cell with one from top to bottom" (
   top: u8,
   bottom: u8,
 ) {
-  across = between(at(0, Int(west) * 10), at(2550, Int(east) * 10))
-  down = between(at(Int(top) * 10, 2550), at(Int(bottom) * 10, 0))
+  across = between(spot(0, Int(west) * 10), spot(2550, Int(east) * 10))
+  down = between(spot(Int(top) * 10, 2550), spot(Int(bottom) * 10, 0))
   expect across.any(place => down.has(place))
 }
 
@@ -29,7 +32,7 @@ fn side(a: Point, b: Point, c: Point) -> Int {
 }
 
 test "in a small grid, every two lines that cross share a cell, even at the shallowest angle" {
-  grid = List.filled_by(25, i => at(i % 5 * cell, i / 5 * cell))
+  grid = List.filled_by(25, i => spot(i % 5 * cell, i / 5 * cell))
   lines = grid.flat_map(from => grid.map(to => (from, to, between(from, to))))
   for (a, b, first) in lines {
     for (c, d, second) in lines {

@@ -1,15 +1,10 @@
 import ../geology/event { Event }
-import ../geology/hills { Hills }
+import ../geology/places { at }
+import ./specimens { drop, dropped, from_surface, surveyed }
 import ./theory { Step }
 
-const truth: List<Event> = [:fault(200_00, 0, -30_00)]
-const on_the_seam = Point { x: 230_00, y: 70_00 }
-
-fn dropped() -> Mine {
-  mine.survey(truth, Hills { summit: 0, knoll: 0 }) else panic("it's in reach")
-}
-
-fn from_surface(x: Int) -> Hole { Hole { rig: :surface, x: x * 100, bearing: 0 } }
+const truth: List<Event> = [drop]
+const on_the_seam = at(230, 70)
 
 test "a hole that's repeated, impossible or one too many is left out, and the rest are kept" {
   past_the_wall = Hole { rig: :tunnel, x: 300_00, bearing: 0 }
@@ -32,7 +27,7 @@ test "a tunnel is kept only if the miners would have dug it" {
 
 test "a tunnel that was left out doesn't come back when the theory comes to suit it" {
   var saved = Progress { target: on_the_seam }
-  expect saved.play(dropped(), :wall, :usual, :revise([], [Step { id: 1, event: truth[0] }]))
+  expect saved.play(dropped(), :wall, :usual, :revise([], [Step { id: 1, event: drop }]))
   expect saved.ending() is none
   expect saved.play(dropped(), :wall, :usual, :dig(Ending { theory: truth, target: on_the_seam }))
   expect saved.ending() == Ending { theory: truth, target: on_the_seam }
@@ -50,15 +45,13 @@ test "the first hole fixes a game, whatever is asked for later" {
   expect saved.holes.size == if first == :hard { 2 } else { 3 }
 
   // This is 67 m from the wall.
-  expect saved.play(dropped(), :wall, later, :dig(Ending {
-    theory: [],
-    target: Point { x: 267_00, y: 100_00 },
-  })) == (first == :usual)
+  expect saved.play(dropped(), :wall, later, :dig(Ending { theory: [], target: at(267, 100) }))
+    == (first == :usual)
 }
 
 test "a tunnel fixes it too, and a theory or a refused move doesn't" {
   var saved = Progress {}
-  expect saved.play(dropped(), :wall, :hard, :revise([], [Step { id: 1, event: truth[0] }]))
+  expect saved.play(dropped(), :wall, :hard, :revise([], [Step { id: 1, event: drop }]))
   expect not saved.play(dropped(), :wall, :hard, :dig(Ending {
     theory: truth,
     target: on_the_seam.moved(30_00, 0),
@@ -77,8 +70,7 @@ test "a game from before there were hard ones is usual" {
 }
 
 test "a game isn't hard if its seam is beyond 50 m, even if it's saved as hard" {
-  far = mine.survey([:fault(200_00, 0, -51_00)], Hills { summit: 0, knoll: 0 })
-    else panic("it's in reach")
+  far = surveyed([:fault(200_00, 0, -51_00)])
   var saved = each(Progress {}, Progress { holes: [from_surface(100)], is_hard: true })
   expect saved.difficulty(far, :hard) == :usual
   expect saved.play(far, :wall, :hard, :drill(from_surface(250)))

@@ -1,15 +1,13 @@
 import ./chapter { Chapter }
 import ./generator
-import ./hole { Hole }
 import ./mine { Mine }
 import ./progress
+import ./specimens { from_surface }
 
 // Holes that zigzag across the cliff.
 fn drilled(found: Mine, count: Size) -> List<Core> {
-  holes = List.filled_by(count, i => Hole {
-    rig: :surface,
-    x: (130 + 240 * i / (count - 1)) * 100,
-    bearing: if i % 2 == 0 { 20 } else { -20 },
+  holes = List.filled_by(count, i => {
+    from_surface(130 + 240 * i / (count - 1), bearing: if i % 2 == 0 { 20 } else { -20 })
   })
 
   progress.resume(found, count, holes).cores
@@ -33,12 +31,11 @@ test "a perfect theory is left alone, and so is an empty one" {
 }
 
 test "a core that only just matches isn't given up for a better average" {
-  holes = [(201_00, 20), (281_00, 10), (342_00, -40)].map(((x, bearing)) => Hole {
-    rig: :surface,
-    x,
-    bearing,
-  })
-
+  holes = [
+    from_surface(201, bearing: 20),
+    from_surface(281, bearing: 10),
+    from_surface(342, bearing: -40),
+  ]
   cores = progress.resume(generator.generate(:slope, 0), 3, holes).cores
   rough: List<Event> = [:tilt(-4_0), :fault(186_00, 37_0, 40_00)]
   expect cores.all(core => core.is_matched_by(rough))

@@ -1,6 +1,4 @@
-import ./point { meter }
-
-fn at(x: Int, y: Int) -> Point { Point { x: x * meter, y: y * meter } }
+import ./places { at }
 
 const drop = Event.fault(200_00, 0, -30_00)
 const wear = Event.erosion(130_00)
