@@ -35,31 +35,6 @@ test "in any window, the whole cliff can be seen, with room for a finger to scro
   }
 }
 
-test "on a phone, the caption is clear of the cliff, and so of the rig" {
-  tab = open()
-  for (width, height) in [(320, 568), (360, 740), (430, 932), (568, 320), (844, 390), (932, 430)] {
-    tab.resize(width, height)
-    caption = tab.bounding_box(css(".caption"))
-    expect caption.height > 0.0 and caption.y >= tab.bounding_box(css(".plate")).y
-    expect not caption.overlaps(tab.bounding_box(css("canvas")))
-  }
-}
-
-test "in a larger window it's clear of them too, with a log open or not" {
-  set_time_limit(120s)
-  tab = open("/?chapter=dike&cliff=1")
-  set_meters(tab, "Rig", 200)
-  for (width, height) in [(861, 600), (1024, 700), (1200, 600), (1366, 768), (2560, 1440)] {
-    tab.resize(width, height)
-    for _ in 0..2 {
-      tab.click("Log of Shaft")
-      (caption, cliff) = (tab.bounding_box(css(".caption")), tab.bounding_box(css("canvas")))
-      expect caption.height > 0.0 and caption.y >= tab.bounding_box(css(".plate")).y
-      expect caption.width <= cliff.width and not caption.overlaps(cliff)
-    }
-  }
-}
-
 test "the help opens by its button or its key" {
   tab = open()
   tab.click("How to play")

@@ -28,6 +28,11 @@ pub const hard_wall = "/?chapter=wall&cliff=3&hard=1"
 
 pub fn heading(tab: BrowserTab) -> Text { tab.texts(css("hgroup .eyebrow"))[0] }
 
+pub fn caption(tab: BrowserTab) -> Text {
+  [said] = tab.texts(css(".caption")) else panic("there's one caption")
+  said
+}
+
 pub fn pixels(tab: BrowserTab, x: Int, y: Int) -> (F64, F64) {
   scale = tab.bounding_box(css("canvas")).width / 400.0
   (F64(x) * scale, F64(240 - y) * scale)

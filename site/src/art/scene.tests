@@ -98,7 +98,7 @@ test "before any hole, every label is whole and clear of the others" (played: Ch
   expect_legible(scene_of(riddled(played, seed, 0), :rig(first_hole)), ["The seam ends here"])
 }
 
-test "so are those of the knobs, the tunnel and the finale" (played: Chapter, seed: Seed) {
+test "the labels of the knobs, the tunnel and the finale are whole and clear of the others" (played: Chapter, seed: Seed) {
   set_time_limit(120s)
   dug = riddled(played, seed, 2)
   (events, targets) = (dug.mine.events, dug.mine.lost_seam)

@@ -23,7 +23,7 @@ test "a fault that pulls the rock apart cuts beds out" {
   expect missing(core) == [:shale, :seam] and repeated(core) == []
 }
 
-test "a fault that pushes it together repeats them" {
+test "a fault that pushes the rock together repeats beds" {
   core = through([:fault(210_00, -45_0, 30_00)])
   expect repeated(core) == [:shale, :seam, :limestone] and missing(core) == []
 }

@@ -7,7 +7,7 @@ test "the miners follow the seam as far as the fault" {
   expect dropped().workings.tunnel == path.between(at(40, 100), at(200, 100))
 }
 
-test "they follow it over a fold" {
+test "the miners follow the seam over a fold" {
   events: List<Event> = [:fold(140_00, 20_00, 200_00), :fault(240_00, 0, -30_00)]
   mine = surveyed(events)
   expect mine.workings.tunnel_at(140 * meter) == at(140, 140)
@@ -121,7 +121,7 @@ test "no gold that's joined to the old tunnel is a strike, and all that's joined
   expect_only_the_lost_seam_strikes(generator.generate(chapter, seed))
 }
 
-test "that holds of the longest tails, behind a dike, and close by the old tunnel" {
+test "only the lost seam strikes, with the longest tails, behind a dike and by the old tunnel" {
   (chapter, seed) = each(
     (Chapter.thrust, 756),
     (Chapter.thrust, 3787),

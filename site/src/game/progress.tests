@@ -49,7 +49,7 @@ test "the first hole fixes a game, whatever is asked for later" {
     == (first == :usual)
 }
 
-test "a tunnel fixes it too, and a theory or a refused move doesn't" {
+test "a tunnel fixes whether a game is hard, and a theory or a refused move doesn't" {
   var saved = Progress {}
   expect saved.play(dropped(), :wall, :hard, :revise([], [Step { id: 1, event: drop }]))
   expect not saved.play(dropped(), :wall, :hard, :dig(Ending {

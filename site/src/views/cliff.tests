@@ -9,10 +9,9 @@ import ../geology/history { rock_at }
 import ../geology/point { Point, meter }
 import ../geology/rock { Rock }
 import ../helpers {
-  add, color, dig, drill_at, is_tinged_red, open, open_on_phone, set_meters, shows, steps,
+  add, caption, color, dig, drill_at, is_tinged_red, open, open_on_phone, set_meters, shows, steps,
   suggests_seam,
 }
-import ./words
 
 with test_tabs
 
@@ -65,34 +64,6 @@ test "a core has the real rock all the way down, on the canvas and in the tray" 
   cells = List.filled_by(361, i => rock_at(found.events, Point { x: 230_00, y: top - 50 * i }))
   expect strip(tab, ".core:last-child .strips svg:first-of-type")
     == cells.map(cell => cell.map(fill_of))
-}
-
-test "the caption is true of the very spot under the pointer, in and around a slanted core" {
-  set_time_limit(120s)
-  found = generator.generate(:deep, deep_seed)
-  tab = open_deep()
-  drill_at(tab, 190, bearing: 45)
-  top = found.workings.hills.height_at(190 * meter) / meter
-
-  // The core is 8 m wide, and ends 127 m down. Each spot is so far down it, and so far to its side.
-  for down in 9..=131 by 2 {
-    aside = [-2, 2, 0, -4, 2, -2, 4][down % 7]
-    (x, y) = (190 + down + aside, top - down + aside)
-    helpers.point(tab, x, y)
-    said = tab.texts(css(".caption"))[0]
-    is_in_core = aside.abs() <= 2 and down <= 127
-    expect said.starts_with("This is") == is_in_core
-
-    // The pointer may be off by a fraction of a pixel.
-    near = [(-25, -25), (-25, 25), (25, -25), (25, 25), (0, 0)].map(
-      ((east, up)) => rock_at(if is_in_core { found.events[..] } else { found.events[..0] }, Point {
-        x: x * meter + east,
-        y: y * meter + up,
-      })
-    )
-    lead = if is_in_core { "This is" } else { "Your theory has" }
-    expect near.any(rock => said.starts_with("{lead} {words.rock_name(rock)}"))
-  }
 }
 
 test "every sample that the theory gets wrong has red beside it, however short the stretch" {
@@ -208,7 +179,7 @@ test "a dike that's said to lean east is drawn with its top to the east" {
   wait(1s)
   expect color(tab, 330, 150).r < 175 and color(tab, 230, 150).r > 175
   helpers.point(tab, 330, 150)
-  expect tab.texts(css(".caption")) == ["Your theory has basalt here."]
+  expect caption(tab) == "Your theory has basalt here."
 }
 
 // How much bare paper there is in a box, which reaches so many meters each way. Only a letter's

@@ -59,7 +59,7 @@ test "every control fits its panel, in any window and at every stage, with a log
   expect_all_to_fit(tab)
 }
 
-test "so does every control of the help and the chapters' menu" {
+test "on a phone, every control of the help and the chapters' menu fits its panel" {
   set_time_limit(120s)
   (opener, panel) = each(("How to play", "dialog"), ("Chapters", "[role=menu]"))
   (width, height) = each((320, 568), (480, 320))

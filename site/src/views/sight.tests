@@ -84,7 +84,7 @@ test "in any window, the verdict comes up in sight, however the page was scrolle
   if width < height { expect is_in_window(tab, height, ".plate") }
 }
 
-test "it's in sight after a reload or Back too, wherever the page was left" {
+test "the verdict is in sight after a reload or Back, wherever the page was left" {
   set_time_limit(120s)
   (width, height, scroll) = each((360, 640, 5000.0), (667, 375, -5000.0))
   tab = open_on_phone(width, height)

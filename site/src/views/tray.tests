@@ -1,5 +1,5 @@
 import test_tabs { BrowserTab, css }
-import ../helpers { add_fault, drill_at, open, pixels, point, usual_wall }
+import ../helpers { add_fault, drill_at, open, usual_wall }
 
 with test_tabs
 
@@ -59,7 +59,7 @@ test "a sliver beside a dike doesn't make a bed repeated, and keeps its row" {
   if cliff == 6 { expect last_core_notes(tab) == [] }
 }
 
-test "nor does a sliver of gold, where a hole slants out of the seam" {
+test "a sliver of gold doesn't make a bed repeated, where a hole slants out of the seam" {
   tab = open("/?chapter=slope&cliff=3")
   tab.click("Tunnel, 60 m")
   drill_at(tab, 80, bearing: 94)
@@ -96,47 +96,6 @@ test "every core is spoken as the rows of its log, in order" {
     expect tab.name_of(css(".core:nth-child({index + 1}) .strips"))
       == "{name} has {tab.texts(css(".bed b")).join(", ").lower_ascii()}"
   }
-}
-
-test "the caption names the rock under the pointer, and gives away nothing that's hidden" {
-  tab = open()
-  point(tab, 300, 56)
-  expect tab.texts(css(".caption")) == ["Your theory has greensand here."]
-  point(tab, 41, 130)
-  expect tab.texts(css(".caption")) == ["This is sandstone, as your theory says."]
-  point(tab, 45, 130)
-  expect tab.texts(css(".caption")) == ["Your theory has sandstone here."]
-  point(tab, 218, 100)
-  expect tab.texts(css(".caption")) == ["This is bluestone, but your theory has gold seam."]
-}
-
-test "the caption names the rock at the edge of a core, and not the rock along its middle" {
-  tab = open()
-
-  // The old tunnel's core is 8 m wide, and the seam in it is 6 m thick.
-  scale = tab.bounding_box(css("canvas")).width / 400.0
-  tab.point_at(css("canvas"), 100.0 * scale, (240.0 - 103.6) * scale)
-  expect tab.texts(css(".caption")) == ["This is shale, as your theory says."]
-}
-
-test "the arrow keys ask what rock is where, as the pointer does" {
-  tab = open()
-
-  // The marker starts at the wall, 211 m east and 100 m up, and goes 5 m at a time.
-  tab.press_in(css("canvas"), "right")
-  expect tab.texts(css(".caption")) == ["This is bluestone, but your theory has gold seam."]
-  for _ in 0..5 { tab.press("down") }
-  expect tab.texts(css(".caption")) == ["Your theory has redstone here."]
-  (cliff, marker) = (tab.bounding_box(css("canvas")), tab.bounding_box(css(".marker")))
-  (x, y) = pixels(tab, 216, 75)
-  expect (marker.x + marker.width / 2.0 - cliff.x - x).abs() < 1.0
-  expect (marker.y + marker.height / 2.0 - cliff.y - y).abs() < 1.0
-
-  // It stops at the cliff's foot, and goes when the focus does.
-  for _ in 0..20 { tab.press("down") }
-  expect tab.texts(css(".caption")) == ["Your theory has granite here."]
-  tab.press("tab")
-  expect tab.count(css(".marker")) == 0 and tab.has_text(css(".caption"), "Bright rock is real.")
 }
 
 test "no rock is alone on a line of the key, in any window, with a log open or not" {

@@ -1,7 +1,7 @@
 import test_tabs { BrowserTab, TestColor, css, role, wait }
 import ../helpers {
-  add_fault, ask_to_dig, color, dig, drag, drill_at, hard_wall, open, point, readings, shows,
-  start_digging, suggests_seam,
+  add_fault, ask_to_dig, caption, color, dig, drag, drill_at, hard_wall, open, point, readings,
+  shows, start_digging, suggests_seam,
 }
 
 with test_tabs
@@ -35,7 +35,7 @@ test "a wrong theory misses, and is shown beside what really happened" {
   expect tab.texts(css(".story li"))
     == ["Fault at 211 m, leans 24° east, east down 44 m", "Fault at 211 m, upright, east up 30 m"]
   point(tab, 350, 130)
-  expect tab.texts(css(".caption")) == ["This is mudstone, but your theory has gold seam."]
+  expect caption(tab) == "This is mudstone, but your theory has gold seam."
 }
 
 test "a drag across the revealed cliff draws it back to show the theory" {

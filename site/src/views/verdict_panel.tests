@@ -1,9 +1,7 @@
-import test_tabs { BrowserTab, css, in_row, wait }
-import ../helpers { add, color, dig, open, shows }
+import test_tabs { css, in_row, wait }
+import ../helpers { add, caption, color, dig, open, shows }
 
 with test_tabs
-
-fn caption(tab: BrowserTab) -> Text { tab.texts(css(".caption"))[0] }
 
 test "the real history replays from flat beds, and ends on the revealed cliff" {
   set_time_limit(120s)
@@ -22,7 +20,7 @@ test "the real history replays from flat beds, and ends on the revealed cliff" {
   expect not tab.is_visible("Stop") and not shows(tab, 350, 230, :siltstone)
 }
 
-test "the player's own theory replays too, in its order, and can be stopped" {
+test "the player's own theory replays in its order, and can be stopped" {
   set_time_limit(120s)
   tab = open()
   for kind in ["Erosion", "Flood"] { add(tab, kind) }
