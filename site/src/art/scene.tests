@@ -4,10 +4,11 @@ import ../game/expedition { Expedition }
 import ../game/grips
 import ../game/specimens { riddled }
 import ../geology/point { cliff_height, cliff_width }
+import ../helpers { least_canvas }
 
-// A canvas's width in pixels. The least is in a window of 480 by 320 with a log open, and a phone
-// that's 320 wide gives it 296. The words get larger at 200 and 600.
-const widths: List<Int> = [156, 200, 244, 296, 336, 388, 599, 600, 800, 1600]
+// A canvas's width in pixels. A phone that's 320 wide gives it 296, and the words get larger at 200
+// and 600.
+const widths: List<Int> = [least_canvas, 200, 244, 296, 336, 388, 599, 600, 800, 1600]
 
 // How wide a character is, in hundredths of the font's size. Fonts differ, and these are the
 // limits.
@@ -44,6 +45,11 @@ fn scene_of(dug: Expedition, tool: Tool, ending: Finale? = none) -> Scene {
   }
 }
 
+fn labels_of(scene: Scene, width: Int, pitch: Int) -> List<Label> {
+  radius = (if width < 600 { 7 } else { 10 }) * cliff_width / width
+  scene.lettering(radius, label => measure(label, width, pitch)).labels
+}
+
 fn is_clear_of(one: Patch, other: Patch) -> Bool {
   one.middle.x + one.half_width <= other.middle.x - other.half_width
     or one.middle.x - one.half_width >= other.middle.x + other.half_width
@@ -76,8 +82,7 @@ const on_every_cliff: List<Text> = [
 fn expect_legible(scene: Scene, wanted: [Text]) {
   for width in widths {
     for pitch in pitches {
-      radius = (if width < 600 { 7 } else { 10 }) * cliff_width / width
-      labels = scene.lettering(radius, label => measure(label, width, pitch)).labels
+      labels = labels_of(scene, width, pitch)
       expect spoiled(labels, width, pitch) == []
       texts = labels.map(label => label.text)
       expect (on_every_cliff + wanted)
@@ -98,7 +103,10 @@ test "before any hole, every label is whole and clear of the others" (played: Ch
   expect_legible(scene_of(riddled(played, seed, 0), :rig(first_hole)), ["The seam ends here"])
 }
 
-test "the labels of the knobs, the tunnel and the finale are whole and clear of the others" (played: Chapter, seed: Seed) {
+test "the labels of the knobs, the tunnel and the finale are whole and clear of the others" (
+  played: Chapter,
+  seed: Seed,
+) {
   set_time_limit(120s)
   dug = riddled(played, seed, 2)
   (events, targets) = (dug.mine.events, dug.mine.lost_seam)
@@ -121,4 +129,20 @@ test "every label finds room among the knobs, on the smallest canvas" {
   dug = riddled(:deep, seed, 0)
   guide = grips.guide(dug.mine.events, seed % 6, dug.mine.workings.face())
   expect_legible(scene_of(dug, :knobs(guide)), ["place", "lean"])
+}
+
+test "a side of the curtain that's too narrow for its label has none" {
+  (curtain_x, kept) = each((2_00, "your theory"), (398_00, "real"))
+  target = Point { x: 256_00, y: 100_00 }
+  ending = Finale { target, has_struck: false, dug: 1.0, unveiled: 1.0, curtain_x }
+
+  // A window of 1280 by 800 gives the canvas 856 pixels.
+  labels = labels_of(scene_of(riddled(:wall, 3, 0), :nothing, ending: ending), 856, each(pitches))
+  expect labels.map(label => label.text).filter(text => text is "real" | "your theory") == [kept]
+}
+
+test "on the smallest canvas, only the hundreds have a number along the foot" {
+  labels = labels_of(scene_of(riddled(:wall, 3, 0), :rig(first_hole)), least_canvas, each(pitches))
+  expect labels.filter(label => label.at.y < 25_00).map(label => label.text)
+    == ["100 m", "200 m", "300 m"]
 }

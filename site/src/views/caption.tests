@@ -1,7 +1,7 @@
 import test_tabs { css }
 import ../game/generator
 import ../geology/places { at }
-import ../helpers { caption, drill_at, open, pixels, point, set_meters }
+import ../helpers { add, caption, drill_at, open, pixels, point, set_meters }
 
 with test_tabs
 
@@ -24,6 +24,17 @@ test "the caption names the rock at the edge of a core, and not the rock along i
   scale = tab.bounding_box(css("canvas")).width / 400.0
   tab.point_at(css("canvas"), 100.0 * scale, (240.0 - 103.6) * scale)
   expect caption(tab) == "This is shale, as your theory says."
+}
+
+test "erosion alone is cautioned, and the caption names the open air that it leaves" {
+  tab = open()
+  add(tab, "Erosion")
+  expect tab.texts(css(".caution"))
+    == ["This leaves open air under the hills. Put a flood after it."]
+  point(tab, 300, 170)
+  expect caption(tab) == "Your theory has open air here."
+  point(tab, 41, 170)
+  expect caption(tab) == "This is mudstone, but your theory has open air."
 }
 
 test "the arrow keys ask what rock is where, as the pointer does" {

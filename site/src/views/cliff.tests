@@ -9,8 +9,8 @@ import ../geology/history { rock_at }
 import ../geology/point { Point, meter }
 import ../geology/rock { Rock }
 import ../helpers {
-  add, caption, color, dig, drill_at, is_tinged_red, open, open_on_phone, set_meters, shows, steps,
-  suggests_seam,
+  add, caption, color, dig, drill_at, is_tinged_red, least_canvas, open, open_on_phone, set_meters,
+  shows, steps, suggests_seam,
 }
 
 with test_tabs
@@ -286,4 +286,36 @@ test "the rig's knob doesn't cover a number of the scale" {
   tab.tap("2. Explain")
   wait(1s)
   expect planned.has(true) and planned == spots.map(((x, y)) => color(tab, x, y).g < 70)
+}
+
+// The canvas's words can't be read back, so these two find their halos, and scene.tests has the
+// words themselves.
+test "with the curtain at an edge, only its wide side has a label" {
+  set_time_limit(120s)
+  tab = open()
+  tab.resize(1280, 800)
+  dig(tab)
+
+  // "your theory" is about 35 m long, and "real" about 12 m.
+  for (curtain, labeled) in [(2, [15, 25, 35]), (398, [385])] {
+    set_meters(tab, "Compare", curtain)
+    wait(1s)
+    places = [15, 25, 35, 65, 200, 345, 355, 365, 385]
+    expect places.filter(x => paper_around(tab, x, 30, 4, 3) > 0) == labeled
+  }
+}
+
+test "on the smallest phone, a log is beside the cliff, and only the hundreds are numbered" {
+  set_time_limit(120s)
+  tab = open_on_phone(480, 320)
+  tab.tap("Log of Shaft")
+  (cliff, sheet) = (tab.bounding_box(css("canvas")), tab.bounding_box(css(".log")))
+  expect cliff.width == F64(least_canvas) and cliff.x + cliff.width < sheet.x
+  expect sheet.y < cliff.y + cliff.height and cliff.y < sheet.y + sheet.height
+
+  // This puts away the rig's knob, which is by the tick at 250 m.
+  tab.tap("2. Explain")
+  wait(1s)
+  ticks = List.filled_by(7, i => 50 * (i + 1))
+  expect ticks.filter(x => paper_around(tab, x, 12, 10, 10) > 0) == [100, 200, 300]
 }

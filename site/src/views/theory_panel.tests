@@ -1,7 +1,7 @@
 import test_tabs { BrowserTab, TestColor, css, wait }
 import ../helpers {
-  add, add_fault, color, drag, drill_at, is_tinged_red, open, pixels, point, set_meters, steps,
-  suggests_seam,
+  add, add_fault, ask_to_dig, color, drag, drill_at, is_tinged_red, open, pixels, point, set_meters,
+  steps, suggests_seam,
 }
 
 with test_tabs
@@ -58,6 +58,36 @@ test "moving a step changes the order of events" {
   // Now it's the pale lilac of pebbles.
   filled = color(tab, 330, 157)
   expect filled.r < 230 and filled.g < min(filled.r, filled.b)
+}
+
+test "a flood alone is cautioned, and Fine-tune says that no small change helps it" {
+  tab = open()
+  for x in [100, 120] { drill_at(tab, x) }
+  add(tab, "Flood")
+  expect tab.texts(css(".caution"))
+    == ["There's no open space to fill yet. Put erosion before this."]
+  expect tab.texts(css(".fit b")) == ["80%"]
+  tab.click("Fine-tune")
+  wait(1s)
+  expect tab.is_visible("No small change helps. Try moving an event further, or another story.")
+  expect steps(tab) == ["1. Flood to 165 m"]
+}
+
+test "a theory that matches is urged to another borehole, until the last one is drilled" {
+  set_time_limit(120s)
+  tab = open()
+  for x in [120, 300] { drill_at(tab, x) }
+  add_fault(tab, 24, -44)
+  expect tab.texts(css(".hint"))
+    == ["Every core matches. Another borehole would put your theory to the test."]
+  tab.click("1. Drill")
+  drill_at(tab, 220)
+  expect tab.texts(css(".hint"))
+    == ["That was the last drill bit. What could have made these cores?"]
+  tab.click("2. Explain")
+  expect tab.texts(css(".hint")) == ["Every core matches."]
+  ask_to_dig(tab)
+  expect tab.texts(css("dialog p")) == ["There's only one, and then the whole cliff is revealed."]
 }
 
 test "each change is one step to undo and redo" {

@@ -1,5 +1,5 @@
 import test_tabs { BrowserTab, css, wait }
-import ../helpers { color, drill_at, open }
+import ../helpers { color, drill_at, open, readings }
 
 with test_tabs
 
@@ -86,6 +86,16 @@ test "the keyboard alone ties an upward core to the shaft, on a phone, and nothi
     and not tab.overflows_horizontally(css(".pages"))
   tab.press("escape")
   expect tab.count(css(".log")) == 0 and tab.stored(:local, "games") == saved
+}
+
+test "a single tie is counted in the singular" {
+  tab = open()
+  tab.click("Tunnel, 60 m")
+  drill_at(tab, 100, bearing: 100)
+  expect readings(tab) == ["at 100 m", "up, 80° east"]
+  expect tie_up(tab, "Core A", "Shaft")
+    == ["Shale and gold seam: east end 0.5 m higher, 75.5 m east, slope 0°"]
+  expect tab.texts(css(".ties p"))[0].starts_with("1 tie. ")
 }
 
 test "ends that are under 5 m apart east to west give only their difference in height" {

@@ -99,6 +99,14 @@ test "the player is warned first, and can turn back" {
   expect tab.is_visible("1. Drill") and not shows(tab, 360, 85, :sandstone)
 }
 
+test "the warning counts one core and one borehole in the singular" {
+  tab = open()
+  for x in [100, 120] { drill_at(tab, x) }
+  ask_to_dig(tab)
+  expect tab.texts(css("dialog p"))[0]
+    .ends_with("Your theory still disagrees with 1 core. You have 1 borehole left to drill.")
+}
+
 test "the verdict waits until the tunnel gets there" {
   tab = open()
   start_digging(tab)

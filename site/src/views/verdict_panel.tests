@@ -35,3 +35,10 @@ test "the player's own theory replays in its order, and can be stopped" {
   tab.click("Stop")
   expect shows(tab, 100, 170, :mudstone) and tab.count("Replay") == 2
 }
+
+test "the last chapter's verdict offers another cliff, and no next chapter" {
+  set_time_limit(120s)
+  tab = open("/?chapter=deep&cliff=3")
+  dig(tab)
+  expect tab.texts(css(".onward > *")) == ["Another like this"]
+}
