@@ -23,7 +23,8 @@ pub fn open_on_phone(width: Int, height: Int, address: Str = "/") -> BrowserTab 
   tab
 }
 
-// The canvas is never fewer pixels wide than this, which it is beside a log in a window of 480 by 320.
+// The canvas is never fewer pixels wide than this, which it is beside a log in a window of 480
+// by 320.
 pub const least_canvas = 156
 
 pub const usual_wall = "/?chapter=wall&cliff=3"

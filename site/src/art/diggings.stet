@@ -8,7 +8,8 @@ import ../game/workings { Workings }
 import ../geology/event { Event }
 import ../geology/point { Point, meter }
 import ./landscape { sketch }
-import ./pen { Label, Pen, accent, alarm, ink, paper }
+import ./lettering { Label }
+import ./pen { Pen, accent, alarm, ink, paper }
 import ./ribbon
 import ./room
 
@@ -79,7 +80,7 @@ pub fn draw_letters(pen: Pen, cores: [Core], letters: [Point]) {
   for index, at in letters {
     pen.disc(at, letter_radius(pen), ink)
     pen.disc(at, pen.mark_radius(), paper)
-    pen.write(Label { text: letter(index), at })
+    lettering.write(pen, Label { text: letter(index), at })
   }
 }
 

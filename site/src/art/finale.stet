@@ -5,7 +5,8 @@ import ../game/path
 import ../game/workings { Workings, chamber_radius }
 import ../geology/point { Point, cliff_height, cliff_width, meter }
 import ./diggings
-import ./pen { Label, Pen, accent, alarm, ink, paper }
+import ./lettering { Label }
+import ./pen { Pen, accent, alarm, ink, paper }
 import ./room
 
 // `dug` and `unveiled` each run from 0 to 1, one after the other.

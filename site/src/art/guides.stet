@@ -2,7 +2,8 @@
 import ../game/grips { Guide, Knob }
 import ../game/tie { Tie }
 import ../geology/point { meter }
-import ./pen { Label, Pen, accent, paper }
+import ./lettering { Label }
+import ./pen { Pen, accent, paper }
 
 const violet = "#5b21b6"
 

@@ -2,9 +2,8 @@
 import browser
 import ../geology/event { shaft_x }
 import ../geology/hills { Hills }
-import ../geology/point { Point, cliff_height, cliff_width, meter }
-import ./pen { Label, Pen, ink }
-import ./room { Patch }
+import ../geology/point { Point, cliff_width, meter }
+import ./pen { Pen, ink }
 
 pub fn draw_sky(pen: Pen) {
   sky = pen.context.create_linear_gradient(0, 0, 0, pen.length(55 * meter))
@@ -74,38 +73,4 @@ pub fn draw_pithead(pen: Pen, hills: Hills) {
 // Points that are given in meters from a base.
 pub fn sketch(base: Point, offsets: [(Int, Int)]) -> List<Point> {
   offsets.map(((east, up)) => base.moved(east * meter, up * meter))
-}
-
-const tick_spacing = 50 * meter
-
-// Heights up the west edge, and distances along the foot.
-const height_ticks: List<Point> = List.filled_by(3, i => Point { x: 0, y: (i + 1) * tick_spacing })
-
-const distance_ticks: List<Point> =
-  List.filled_by(7, i => Point { x: (i + 1) * tick_spacing, y: 0 })
-
-pub fn draw_ticks(pen: Pen) {
-  for tick in height_ticks { pen.line(sketch(tick, [(0, 0), (2, 0)]), ink, 1.0) }
-  for tick in distance_ticks { pen.line(sketch(tick, [(0, 0), (0, 2)]), ink, 1.0) }
-}
-
-// Where the numbers along the foot would run together, only the hundreds have one.
-pub fn ruler_labels(patch_of: fn(Label) -> Patch) -> List<Label> {
-  var distances =
-    distance_ticks.map(tick => Label { text: "{tick.x / meter} m", at: tick.moved(0, 6 * meter) })
-  if distances.any(label => 2 * patch_of(label).half_width > tick_spacing) {
-    distances.retain(label => label.at.x % (2 * tick_spacing) == 0)
-  }
-
-  top = cliff_height - 6 * meter
-  distances
-    + height_ticks.map(tick => Label {
-      text: "{tick.y / meter} m",
-      at: tick.moved(3 * meter, 0),
-      align: :left,
-    })
-    + [
-      Label { text: "West", at: Point { x: 3 * meter, y: top }, align: :left },
-      Label { text: "East", at: Point { x: cliff_width - 3 * meter, y: top }, align: :right },
-    ]
 }

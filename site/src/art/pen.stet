@@ -2,7 +2,6 @@
 import browser
 import math { tau }
 import ../geology/point { Point, cliff_height, cliff_width }
-import ./room { Patch }
 
 pub const ink = "#2b2118"
 pub const paper = "#f6efdf"
@@ -56,63 +55,6 @@ pub fn Pen.disc(self, at: Point, radius: F64, color: Str) {
   @context.fill_style = color
   @context.fill()
 }
-
-// Words with a halo of paper, so that they can be read over any rock. If they have to step aside,
-// they stay within `bounds`. A line leads up to them from `points_at`.
-pub data Label {
-  text: Text,
-  at: Point,
-  color: Text = ink,
-  align: CanvasTextAlign = :center,
-  bounds: Patch = room.region(),
-  points_at: Point? = none,
-}
-
-const halo = 3.5
-
-pub fn Pen.write(self, label: Label) {
-  @set_font()
-  @context.text_align = label.align
-  @context.text_baseline = :middle
-  @context.line_join = :round
-  @context.line_width = halo
-  @context.stroke_style = paper
-  @context.stroke_text(label.text, @x(label.at), @y(label.at))
-  @context.fill_style = label.color
-  @context.fill_text(label.text, @x(label.at), @y(label.at))
-}
-
-// The line ends under the nearest of the words, and not at the corner of their halo.
-pub fn Pen.draw_leader(self, label: Label) {
-  spot = label.points_at else return
-  words = @patch_of(label)
-  span = words.half_width - words.half_height
-  east = (spot.x - words.middle.x).clamp(-span, span)
-  @line([spot, words.middle.moved(east, -words.half_height)], label.color, 1.5)
-}
-
-// The part of the cliff that a label covers.
-pub fn Pen.patch_of(self, label: Label) -> Patch {
-  @set_font()
-  half_width = @centimeters(@context.measure_text(label.text).width / 2.0)
-  east = match label.align {
-    :left => half_width
-    :right => -half_width
-    else => 0
-  }
-
-  Patch {
-    middle: label.at.moved(east, 0),
-    half_width: half_width + @centimeters(halo / 2.0),
-    half_height: @centimeters((@font_size() + halo) / 2.0),
-  }
-}
-
-fn Pen.font_size(self) -> F64 {
-  if @width < 200.0 { 8.0 } else if @width < 600.0 { 9.0 } else { 12.0 }
-}
-
-fn Pen.set_font(self) { @context.font = "600 {@font_size()}px system-ui, sans-serif" }
 
 // Stretches a picture over the whole cliff.
 pub fn Pen.picture(self, image: OffscreenCanvas) {

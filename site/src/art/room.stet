@@ -1,4 +1,4 @@
-// Finding room on the cliff for marks that mustn't cover anything.
+// Finding room on the cliff for rectangles that mustn't overlap. lettering.stet places words by it.
 import ../geology/point { Point, cliff_height, cliff_width }
 
 // A rectangle that reaches this far from its middle each way.
@@ -39,30 +39,32 @@ pub fn Patch.pushed_within(self, other: Patch) -> Patch {
   Patch { ..self, middle }
 }
 
-// The ways that a mark can be moved, in quarters of its height, from the shortest up.
+// A mark looks this many steps each way, and a step is a quarter of its own height. With 20, a few
+// cliffs left "old tunnel" no room among the knobs on the smallest canvas. With 30, none of 72,000
+// did.
+const most_steps = 30
+const steps_across = 2 * most_steps + 1
+
+// Every move of up to that many steps east and up, from the shortest to the longest.
 const moves: List<(Int, Int)> = List
-  .filled_by(61 * 61, i => (i % 61 - 30, 30 - i / 61))
+  .filled_by(
+    steps_across * steps_across,
+    i => (i % steps_across - most_steps, most_steps - i / steps_across),
+  )
   .sorted_by(((east, up)) => east * east + up * up)
 
-// Puts each mark in turn as near as it can be to where it's wanted, clear of what's taken and of
-// the marks before it. Only a canvas far smaller than a phone's has no room, and there it stays
-// put.
-pub fn arrange(wanted: [Point], radius: Int, take taken: List<Patch>) -> List<Point> {
-  var placed = List<Point>()
-  for at in wanted {
-    spot = nearest_free(square(at, radius), region(), taken)?.middle else at
-    placed.push(spot)
-    taken.push(square(spot, radius))
-  }
+// The cliff, as it fills up with marks.
+pub data Room { taken: List<Patch> = [] }
 
-  placed
-}
-
-pub fn nearest_free(wanted: Patch, bounds: Patch, taken: [Patch]) -> Patch? {
+// Takes the free patch within `bounds` that's nearest to the one that's wanted, if there is one.
+pub fn Room.take_nearest(edit self, wanted: Patch, bounds: Patch) -> Patch? {
   for (east, up) in moves {
     middle = wanted.middle.moved(east * wanted.half_height / 2, up * wanted.half_height / 2)
     mark = Patch { ..wanted, middle }
-    if mark.is_within(bounds) and not taken.any(other => mark.overlaps(other)) { return mark }
+    if mark.is_within(bounds) and not @taken.any(other => mark.overlaps(other)) {
+      @taken.push(mark)
+      return mark
+    }
   }
 
   none

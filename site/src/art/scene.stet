@@ -12,8 +12,10 @@ import ./diggings
 import ./finale { Finale }
 import ./guides
 import ./landscape
-import ./pen { Label, Pen, paper }
+import ./lettering { Label, Lettering, Wishes }
+import ./pen { Pen, paper }
 import ./room { Patch }
+import ./scale
 import ./screening { Screening }
 
 // The theory is a pale wash, so that it can't be taken for the rock that has really been seen.
@@ -44,8 +46,9 @@ pub fn Scene.draw(self, pen: Pen) {
   landscape.underground(pen, hills, () => @draw_rock(pen))
   landscape.draw_turf(pen, hills)
   guides.draw_ties(pen, @ties)
-  landscape.draw_ticks(pen)
-  words = @lettering(pen.centimeters(diggings.letter_radius(pen)), label => pen.patch_of(label))
+  scale.draw_ticks(pen)
+  radius = pen.centimeters(diggings.letter_radius(pen))
+  words = @lettering(radius, label => lettering.measure(pen, label))
   diggings.draw_letters(pen, @cores, words.letters)
   @draw_tool(pen)
   if @finale is some(ending) {
@@ -54,36 +57,18 @@ pub fn Scene.draw(self, pen: Pen) {
   }
 
   // The labels go on top, so that no line or knob crosses them out.
-  for label in words.labels { pen.draw_leader(label) }
-  for label in words.labels { pen.write(label) }
+  words.draw_labels(pen)
 }
 
-// All the words on the cliff, and where each core's letter goes.
-data Lettering { labels: List<Label>, letters: List<Point> }
-
-// Each steps aside from those before it, and all but the scale keep off the labeled knobs. `radius`
-// is a letter's, and a knob is no larger.
 fn Scene.lettering(self, radius: Int, patch_of: fn(Label) -> Patch) -> Lettering {
-  var taken = List<Patch>()
-  scale = place(landscape.ruler_labels(patch_of), edit taken, patch_of)
-  taken += @labeled_knobs().map(at => room.square(at, radius))
-  others = diggings.names(@cores) + @tool_labels() + (@finale?.labels() else [])
-  labels = scale + place(others, edit taken, patch_of)
-  Lettering { labels, letters: room.arrange(diggings.tips(@cores), radius, taken) }
-}
-
-// A label that has no room is left out, since it could only spoil another.
-fn place(labels: [Label], edit taken: List<Patch>, patch_of: fn(Label) -> Patch) -> List<Label> {
-  var placed = List<Label>()
-  for label in labels {
-    wanted = patch_of(label)
-    spot = room.nearest_free(wanted.pushed_within(label.bounds), label.bounds, taken) else continue
-    at = label.at.moved(spot.middle.x - wanted.middle.x, spot.middle.y - wanted.middle.y)
-    placed.push(Label { ..label, at })
-    taken.push(spot)
+  wishes = Wishes {
+    scale: scale.labels(patch_of),
+    knobs: @labeled_knobs(),
+    labels: diggings.names(@cores) + @tool_labels() + (@finale?.labels() else []),
+    letters: diggings.tips(@cores),
   }
 
-  placed
+  lettering.lay_out(wishes, radius, patch_of)
 }
 
 fn Scene.tool_labels(self) -> List<Label> {
