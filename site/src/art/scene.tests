@@ -1,8 +1,7 @@
 import ../game/chapter { Chapter, Seed }
 import ../game/difficulty { Difficulty }
-import ../game/expedition { Expedition }
 import ../game/grips
-import ../game/specimens { riddled }
+import ../game/specimens { Riddled, riddled }
 import ../geology/point { cliff_height, cliff_width }
 import ../helpers { least_canvas }
 
@@ -31,7 +30,7 @@ fn measure(label: Label, width: Int, pitch: Int) -> Patch {
   }
 }
 
-fn scene_of(dug: Expedition, tool: Tool, ending: Finale? = none) -> Scene {
+fn scene_of(dug: Riddled, tool: Tool, ending: Finale? = none) -> Scene {
   Scene {
     workings: dug.mine.workings,
     cores: dug.cores,

@@ -1,6 +1,7 @@
 // One attempt on one mine: the cores so far, and the final tunnel once it's been dug.
 import ../geology/event { Event }
 import ../geology/point { Point, meter }
+import ./chapter { Chapter }
 import ./core { Core, close_enough }
 import ./difficulty { Difficulty }
 import ./hole { Hole }
@@ -54,14 +55,10 @@ pub spec fn Ending.is_allowed(self, workings: Workings, difficulty: Difficulty) 
   workings.can_reach(@target, difficulty) and workings.is_lost_seam(@theory, @target)
 }
 
-pub fn Expedition.new(
-  take mine: Mine,
-  allowance: Size,
-  difficulty: Difficulty = :usual,
-) -> Expedition {
+pub fn Expedition.new(take mine: Mine, played: Chapter, difficulty: Difficulty) -> Expedition {
   require mine.suits(difficulty)
 
-  claim identical(result.mine, mine) and result.allowance == allowance
+  claim identical(result.mine, mine) and result.allowance == difficulty.allowance(played)
   claim result.difficulty == difficulty
   claim result.holes.is_empty() and result.ending is none
 
@@ -73,6 +70,7 @@ pub fn Expedition.new(
     core.cut("Tunnel", mine.events, workings.tunnel),
     core.cut("Wall", mine.events, path.between(wall, Point { ..face, x: face.x + wall_probe })),
   ]
+  allowance = difficulty.allowance(played)
   Expedition { mine, allowance, difficulty, holes: [], cores, ending: none }
 }
 

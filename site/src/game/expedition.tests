@@ -1,12 +1,11 @@
 import ../geology/places { at }
 import ../geology/rock { Rock }
-import ./chapter { Chapter }
 import ./generator
 import ./specimens { drop, dropped, from_surface }
 
 const truth: List<Event> = [drop]
 
-fn started() -> Expedition { Expedition(dropped(), 2) }
+fn started() -> Expedition { Expedition(dropped(), :wall, :usual) }
 
 test "the shaft, the tunnel and the wall are there from the start" {
   cores = started().cores
@@ -21,12 +20,13 @@ test "holes run out, and one that's asked for twice is drilled once" {
   expect not expedition.drill(from_surface(250))
   expect not expedition.drill(Hole { rig: :tunnel, x: 300_00, bearing: 0 })
   expect expedition.drill(from_surface(300))
-  expect not expedition.drill(from_surface(350))
-  expect expedition.cores[3..].map(core => core.name) == ["Core A", "Core B"]
+  expect expedition.drill(from_surface(350))
+  expect not expedition.drill(from_surface(380))
+  expect expedition.cores[3..].map(core => core.name) == ["Core A", "Core B", "Core C"]
 }
 
 test "holes that cross do meet, and agree there" (seed: u8, west: u8, east: u8) {
-  var expedition = Expedition(generator.generate(:deep, seed), 2)
+  var expedition = Expedition(generator.generate(:deep, seed), :deep, :usual)
   expect expedition.drill(from_surface(150 + west % 40, bearing: 25 + west % 30))
   expect expedition.drill(from_surface(220 + east % 40, bearing: -25 - east % 30))
   second = Map.of(expedition.cores[4].samples, sample => (sample.at, sample.rock))
@@ -44,7 +44,7 @@ test "the tunnel has to end in reach, on the theory's seam" {
 }
 
 test "a hard game's tunnel can go 50 m, and no further" {
-  var expedition = Expedition(dropped(), 2, difficulty: :hard)
+  var expedition = Expedition(dropped(), :wall, :hard)
   expect not expedition.dig(truth, at(274, 70))
   expect not expedition.dig(truth, at(240, 70).moved(1, 0))
   expect expedition.dig(truth, at(240, 70))
@@ -71,14 +71,15 @@ test "a theory that's a little out strikes the seam, but doesn't match the core"
 
 test "a tunnel that only clips the tail of the old seam hasn't found the lost one" {
   // The lost seam is 36 m up and to the west. This goes down to the east, on no theory at all.
-  var expedition = Expedition(generator.generate(:thrust, 163), 4)
+  var expedition = Expedition(generator.generate(:thrust, 163), :thrust, :usual)
   expect expedition.dig([], Point { x: 211_50, y: 99_50 })
   expect expedition.verdict()?.has_struck == false
 }
 
 test "the real history earns three stars in every chapter" {
-  found = generator.generate(each(Chapter.all), 3)
-  var expedition = Expedition(found, 1)
+  played = each(Chapter.all)
+  found = generator.generate(played, 3)
+  var expedition = Expedition(found, played, :usual)
   expect expedition.drill(from_surface(260, bearing: -10))
   expect expedition.dig(found.events, found.lost_seam[0])
   expect expedition.verdict()?.stars() == 3
@@ -96,9 +97,10 @@ test stars_for {
   true, 4, 90_00  => 3
 }
 
-fn hard_verdicts(found: Mine, theory: [Event]) -> List<Verdict> {
+fn hard_verdicts(played: Chapter, theory: [Event]) -> List<Verdict> {
+  found = generator.generate(played, played.first_seed)
   found.workings.targets(theory, :hard).filter_map(target => {
-    var expedition = Expedition(found, 2, difficulty: :hard)
+    var expedition = Expedition(found, played, :hard)
     _ = expedition.dig(theory, target)
     expedition.verdict()
   })
@@ -106,7 +108,7 @@ fn hard_verdicts(found: Mine, theory: [Event]) -> List<Verdict> {
 
 test "in a hard game, every target on the truth wins, and every one on a poor guess misses" {
   deep = generator.generate(:deep, 1)
-  expect hard_verdicts(deep, deep.events).map(verdict => verdict.stars()) == [3, 3, 3, 3, 3]
-  missed = hard_verdicts(generator.generate(:wall, 3), [:fault(211_00, 24_0, -30_00)])
+  expect hard_verdicts(:deep, deep.events).map(verdict => verdict.stars()) == [3, 3, 3, 3, 3]
+  missed = hard_verdicts(:wall, [:fault(211_00, 24_0, -30_00)])
   expect missed.size == 54 and not missed.any(verdict => verdict.has_struck)
 }

@@ -88,7 +88,7 @@ test "a thin bed isn't missing, but a flicker is" {
 }
 
 test "a slanted core's flickers leave seven rows, and no bed repeated" {
-  slanted = resume(generate(:slope, 3), 1, [from_surface(200, bearing: -50)]).cores[3]
+  slanted = resume(generate(:slope, 3), :slope, :usual, [from_surface(200, bearing: -50)]).cores[3]
   expect runs.of(slanted.samples.map(sample => sample.rock)).size == 11
   expect beds(slanted) == [:marl, :mudstone, :bluestone, :sandstone, :shale, :seam, :limestone]
   expect rows(slanted).map(row => (row.depth + 5) / 10) == [0, 8_5, 49_7, 81_6, 125_3, 152_6, 164_3]

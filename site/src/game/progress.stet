@@ -108,24 +108,32 @@ pub fn Progress.play(
   true
 }
 
-fn Progress.resumed(self, mine: Mine, chapter: Chapter, asked: Difficulty) -> Expedition {
+// All that `resumed` depends on. That leaves out the theory, until a tunnel has been dug on it.
+pub fn Progress.fieldwork(self) -> Progress {
+  claim result.holes == @holes and result.ending() == @ending() and result.fixed_as() == @fixed_as()
+
+  if @target is none { Progress { ..self, steps: [] } } else { self }
+}
+
+// The game as it stands, which is both what the page shows and what a move is judged by.
+pub fn Progress.resumed(self, mine: Mine, chapter: Chapter, asked: Difficulty) -> Expedition {
   claim identical(result.mine, mine) and result.difficulty == @difficulty(mine, asked)
   claim result.allowance == chapter.holes - (if result.difficulty == :hard { 1 } else { 0 })
 
-  difficulty = @difficulty(mine, asked)
-  resume(mine, difficulty.allowance(chapter), @holes, ending: @ending(), difficulty: difficulty)
+  resume(mine, chapter, @difficulty(mine, asked), @holes, ending: @ending())
 }
 
 // Anything that the rules wouldn't have allowed is left out.
 pub fn resume(
   mine: Mine,
-  allowance: Size,
+  chapter: Chapter,
+  difficulty: Difficulty,
   holes: [Hole],
   ending: Ending? = none,
-  difficulty: Difficulty = :usual,
 ) -> Expedition {
   require mine.suits(difficulty)
 
+  spec allowance = difficulty.allowance(chapter)
   claim identical(result.mine, mine) and result.allowance == allowance
   claim result.difficulty == difficulty
 
@@ -135,7 +143,7 @@ pub fn resume(
   claim result.ending
     == if ending is some(dug) and dug.is_allowed(mine.workings, difficulty) { ending } else { none }
 
-  var resumed = Expedition(mine, allowance, difficulty: difficulty)
+  var resumed = Expedition(mine, chapter, difficulty)
   for hole in holes { _ = resumed.drill(hole) }
   if ending is some(dug) { _ = resumed.dig(dug.theory, dug.target) }
   resumed

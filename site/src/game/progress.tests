@@ -6,23 +6,26 @@ import ./theory { Step }
 const truth: List<Event> = [drop]
 const on_the_seam = at(230, 70)
 
+// A hard game in the first chapter has two holes.
 test "a hole that's repeated, impossible or one too many is left out, and the rest are kept" {
   past_the_wall = Hole { rig: :tunnel, x: 300_00, bearing: 0 }
   saved = [from_surface(250), from_surface(250), past_the_wall, from_surface(90), from_surface(300)]
-  expect resume(dropped(), 2, saved).holes == [from_surface(250), from_surface(90)]
+  expect resume(dropped(), :wall, :hard, saved).holes == [from_surface(250), from_surface(90)]
 }
 
 test "a save with straight up drilled both ways keeps one, and gets the other hole back" {
   saved = [-180, 180].map(bearing => Hole { rig: :tunnel, x: 150_00, bearing })
-  expect resume(dropped(), 2, saved).holes == [saved[0]]
+  expect resume(dropped(), :wall, :hard, saved).holes == [saved[0]]
 }
 
 test "a tunnel is kept only if the miners would have dug it" {
   ending = Ending { theory: truth, target: on_the_seam }
-  expect resume(dropped(), 2, [from_surface(250)], ending: ending).ending == ending
-  expect resume(dropped(), 2, [], ending: Ending { ..ending, theory: [] }).ending is none
+  expect resume(dropped(), :wall, :usual, [from_surface(250)], ending: ending).ending == ending
+  expect resume(dropped(), :wall, :usual, [], ending: Ending { ..ending, theory: [] }).ending
+    is none
   far_off = Point { x: Int.max_value(), y: Int.min_value() }
-  expect resume(dropped(), 2, [], ending: Ending { ..ending, target: far_off }).ending is none
+  expect resume(dropped(), :wall, :usual, [], ending: Ending { ..ending, target: far_off }).ending
+    is none
 }
 
 test "a tunnel that was left out doesn't come back when the theory comes to suit it" {
@@ -31,6 +34,16 @@ test "a tunnel that was left out doesn't come back when the theory comes to suit
   expect saved.ending() is none
   expect saved.play(dropped(), :wall, :usual, :dig(Ending { theory: truth, target: on_the_seam }))
   expect saved.ending() == Ending { theory: truth, target: on_the_seam }
+}
+
+test "an edit to the theory doesn't change the fieldwork, which resumes as the whole save does" {
+  begun = Progress { holes: [from_surface(250)], is_hard: each(false, true) }
+  edited = Progress { ..begun, steps: [Step { id: 1, event: drop }] }
+  expect edited.fieldwork() == begun.fieldwork()
+  for saved in [edited, Progress { ..edited, target: on_the_seam }] {
+    expect saved.fieldwork().resumed(dropped(), :wall, :usual)
+      == saved.resumed(dropped(), :wall, :usual)
+  }
 }
 
 test "the first hole fixes a game, whatever is asked for later" {

@@ -47,7 +47,7 @@ fn written_out(played: Chapter, seed: Seed) -> Text {
   }
 
   for at in found.lost_seam { text.add("{at.x},{at.y} ") }
-  for sample in resume(found, 3, holes).cores.flat_map(core => core.samples) {
+  for sample in resume(found, played, :usual, holes).cores.flat_map(core => core.samples) {
     text.add("{sample.at.x},{sample.at.y} {sample.rock?.name else "air"} ")
   }
 

@@ -27,18 +27,23 @@ pub fn from_surface(x: Int, bearing: Int = 0) -> Hole {
 // The cores of upright holes from the surface, at these many meters east.
 pub fn upright(played: Chapter, seed: Seed, places: [Int]) -> List<Core> {
   holes = places.map(x => from_surface(x))
-  resume(generate(played, seed), holes.size, holes).cores[given_cores..].list()
+  resume(generate(played, seed), played, :usual, holes).cores[given_cores..].list()
 }
 
-// A cliff with this many holes tried at random, from both rigs and at every angle.
-pub fn riddled(played: Chapter, seed: Seed, count: Size) -> Expedition {
+pub data Riddled { mine: Mine, cores: List<Core> }
+
+// A cliff with this many holes drilled at random, from both rigs and at every angle. They're cut
+// outside any game, so there can be more than a chapter allows.
+pub fn riddled(played: Chapter, seed: Seed, count: Size) -> Riddled {
   var rng = random.new(seed)
-  var drilled = Expedition(generate(played, seed), count)
+  found = generate(played, seed)
+  var cores = Expedition(found, played, :usual).cores
   for _ in 0..count {
     rig: hole.Rig = if rng.below(4) == 0 { :tunnel } else { :surface }
     bearing = rng.below(2 * rig.widest_bearing + 1) - rig.widest_bearing
-    _ = drilled.drill(Hole.nearest(drilled.mine.workings, rig, rng.below(400_00), bearing))
+    drilled = Hole.nearest(found.workings, rig, rng.below(400_00), bearing)
+    cores.push(core.cut("Core", found.events, drilled.route(found.workings)))
   }
 
-  drilled
+  Riddled { mine: found, cores }
 }

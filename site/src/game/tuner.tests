@@ -5,18 +5,18 @@ import ./progress
 import ./specimens { from_surface }
 
 // Holes that zigzag across the cliff.
-fn drilled(found: Mine, count: Size) -> List<Core> {
+fn drilled(found: Mine, played: Chapter, count: Size) -> List<Core> {
   holes = List.filled_by(count, i => {
     from_surface(130 + 240 * i / (count - 1), bearing: if i % 2 == 0 { 20 } else { -20 })
   })
 
-  progress.resume(found, count, holes).cores
+  progress.resume(found, played, :usual, holes).cores
 }
 
 test "a theory that's a little out on every dial is tuned until it explains the cliff" {
   chapter = each(Chapter.all)
   found = generator.generate(chapter, chapter.first_seed)
-  cores = drilled(found, chapter.holes)
+  cores = drilled(found, chapter, chapter.holes)
   rough = nudged(found.events, nudges(found.events, [2]))
   tuned = tune(cores, rough)
   expect fit(cores, tuned) > fit(cores, rough)
@@ -26,8 +26,8 @@ test "a theory that's a little out on every dial is tuned until it explains the 
 
 test "a perfect theory is left alone, and so is an empty one" {
   found = generator.generate(:slope, 1)
-  expect tune(drilled(found, 2), found.events) == found.events
-  expect tune(drilled(found, 2), []) == []
+  expect tune(drilled(found, :slope, 2), found.events) == found.events
+  expect tune(drilled(found, :slope, 2), []) == []
 }
 
 test "a core that only just matches isn't given up for a better average" {
@@ -36,7 +36,7 @@ test "a core that only just matches isn't given up for a better average" {
     from_surface(281, bearing: 10),
     from_surface(342, bearing: -40),
   ]
-  cores = progress.resume(generator.generate(:slope, 0), 3, holes).cores
+  cores = progress.resume(generator.generate(:slope, 0), :slope, :usual, holes).cores
   rough: List<Event> = [:tilt(-4_0), :fault(186_00, 37_0, 40_00)]
   expect cores.all(core => core.is_matched_by(rough))
   tuned = tune(cores, rough)

@@ -7,7 +7,7 @@ import ../game/difficulty { Difficulty }
 import ../game/expedition { Ending }
 import ../game/generator
 import ../game/hole { Hole }
-import ../game/progress { Move, Progress, resume }
+import ../game/progress { Move, Progress }
 import ../game/puzzle { Career, Puzzle }
 import ../game/theory { Step }
 
@@ -25,15 +25,13 @@ pub live workings = @mine.workings
 live saved_games = storage.slot("games", Map<Text, Progress>())
 live game_name = name_of(@current)
 live game = @saved_games.value.get(@game_name) else Progress {}
-live holes = @game.holes
-live ending = @game.ending()
+
+// An edit to the theory leaves this as it was, and so doesn't have every core cut again.
+live fieldwork = @game.fieldwork()
 
 pub live steps = @game.steps
 pub live difficulty = @game.difficulty(@mine, @asked)
-
-pub live expedition =
-  resume(@mine, @difficulty.allowance(@chapter), @holes, ending: @ending, difficulty: @difficulty)
-
+pub live expedition = @fieldwork.resumed(@mine, @chapter, @asked)
 pub live is_over = @expedition.ending is not none
 pub live verdict = @expedition.verdict()
 
