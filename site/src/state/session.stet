@@ -1,6 +1,5 @@
 // The mine that's open, and what has been done there. The address says which mine it is, and the
 // rest is worked out from what's saved, so a reload or a second tab sees the same game.
-import router
 import storage
 import widgets/toasts
 import ../game/difficulty { Difficulty }
@@ -10,10 +9,11 @@ import ../game/hole { Hole }
 import ../game/progress { Move, Progress }
 import ../game/puzzle { Career, Puzzle }
 import ../game/theory { Step }
+import ./address
 
 live saved_career = storage.slot("career", Career {})
-live linked = Puzzle.parse(router.query("chapter"), router.query("cliff"))
-live asked: Difficulty = if router.query("hard") == "1" { :hard } else { :usual }
+live linked = address.link.cliff
+live asked = address.link.asked
 
 pub live career = @saved_career.value
 pub live current = @linked else @career.puzzle_in(@career.latest)
@@ -42,28 +42,18 @@ task keep_place {
   @saved_career.change(it => it.visit(opened))
 }
 
-// The address always names the cliff, and says whether its game is hard, so that it can be shared.
-task keep_address {
-  restart on router.url, @difficulty
+// This has to start before `keep_address`, which takes the request off the address.
+task say_why_not_hard {
+  run while not @mine.suits(@asked)
 
-  if not @mine.suits(@asked) {
-    toasts.show("This cliff can't be won as a hard game, so it has opened as a usual one.")
-  }
-
-  is_marked_right = if @difficulty == :hard {
-    router.url.ends_with("&hard=1")
-  } else {
-    @asked == :usual
-  }
-
-  if @linked is none or not is_marked_right { router.replace(address_of(@current, @difficulty)) }
+  toasts.show("This cliff can't be won as a hard game, so it has opened as a usual one.")
 }
 
-pub fn address_of(wanted: Puzzle, played_as: Difficulty = :usual) -> Href {
-  match played_as {
-    :usual => "?chapter={wanted.chapter.name}&cliff={wanted.seed}"
-    :hard => "?chapter={wanted.chapter.name}&cliff={wanted.seed}&hard=1"
-  }
+// The address always names the cliff, and says whether its game is hard, so that it can be shared.
+task keep_address {
+  restart on address.link, @difficulty
+
+  address.put_right(@current, @difficulty)
 }
 
 fn name_of(saved: Puzzle) -> Text { "{saved.chapter.name} {saved.seed}" }
@@ -72,9 +62,7 @@ fn name_of(saved: Puzzle) -> Text { "{saved.chapter.name} {saved.seed}" }
 pub fn open_another_cliff(wanted: Difficulty) {
   loop {
     other = Puzzle { chapter: @chapter, seed: Random.below(1_000_000) }
-    if other != @current and would_open_as(other, wanted) {
-      return router.push(address_of(other, played_as: wanted))
-    }
+    if other != @current and would_open_as(other, wanted) { return address.open(other, wanted) }
   }
 }
 

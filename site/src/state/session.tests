@@ -246,6 +246,16 @@ test "a game that was begun as a usual one stays so, and its address is put righ
   expect heading(tab) == "Chapter 1 · Cliff 3"
 }
 
+test "an address that's already right keeps whatever else it has" {
+  (opened, kept) = each(
+    ("{usual_wall}&from=a", "{usual_wall}&from=a"),
+    ("{usual_wall}&hard=yes", "{usual_wall}&hard=yes"),
+    ("{usual_wall}&from=a&hard=1", "{usual_wall}&from=a&hard=1"),
+    ("{hard_wall}&from=a", hard_wall),
+  )
+  expect open(opened).address() == kept
+}
+
 test "a theory fixes nothing, and only hard=1 means hard" {
   tab = open(hard_wall)
   add_fault(tab, 24, -44)

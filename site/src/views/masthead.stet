@@ -4,6 +4,7 @@ import icons { Icon }
 import widgets/menus
 import widgets/toasts
 import ../game/chapter { Chapter }
+import ../state/address
 import ../state/session
 import ./help
 
@@ -53,7 +54,7 @@ pub view Masthead() {
 view ChapterLink(choice: Chapter) {
   live stars = session.career.stars_in(choice)
 
-  <menus.MenuLink href={session.address_of(session.career.puzzle_in(choice))}>
+  <menus.MenuLink href={address.of(session.career.puzzle_in(choice))}>
     <span class.current-chapter={choice == session.chapter}>
       "{choice.number()}. {choice.title} "
     </span>

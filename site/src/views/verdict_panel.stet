@@ -5,6 +5,7 @@ import ../game/expedition { Verdict }
 import ../geology/dial { kind_of }
 import ../geology/event { Event }
 import ../geology/point { cliff_width, meter }
+import ../state/address
 import ../state/notebook
 import ../state/replay { Telling }
 import ../state/session
@@ -43,7 +44,7 @@ pub view VerdictPanel(verdict: Verdict) {
   </div>
   <div class="onward">
     if session.chapter.next() is some(next) {
-      <a class="button primary" href={session.address_of(session.career.puzzle_in(next))}>
+      <a class="button primary" href={address.of(session.career.puzzle_in(next))}>
         "Next chapter"
       </a>
     }
