@@ -108,7 +108,7 @@ test "the labels of the knobs, the tunnel and the finale are whole and clear of 
 ) {
   set_time_limit(120s)
   dug = riddled(played, seed, 2)
-  (events, targets) = (dug.mine.events, dug.mine.lost_seam)
+  (events, targets) = (dug.mine.events, dug.mine.usual_targets)
   guide = grips.guide(events, seed % events.size, dug.mine.workings.face())
   expect_legible(scene_of(dug, :knobs(guide)), guide.knobs.map(knob => knob.grip.name))
   target = targets[seed % targets.size]

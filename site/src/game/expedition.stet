@@ -185,8 +185,8 @@ pub proof fn the_truth_wins(expedition: Expedition) {
   spec mine = expedition.mine
   spec limit = if expedition.difficulty == :hard { 50_00 } else { 80_00 }
   claim every core in expedition.cores { core.agreement(mine.events) == 100_00 }
-  claim any target in mine.lost_seam { is_within(limit, mine.workings.face(), target) }
-  claim every target in mine.lost_seam {
+  claim any target in mine.usual_targets { is_within(limit, mine.workings.face(), target) }
+  claim every target in mine.usual_targets {
     mine.strikes(target)
       and expedition.can_dig(mine.events, target)
         == (expedition.difficulty == :usual or is_within(50_00, mine.workings.face(), target))

@@ -81,7 +81,7 @@ test "the real history earns three stars in every chapter" {
   found = generator.generate(played, 3)
   var expedition = Expedition(found, played, :usual)
   expect expedition.drill(from_surface(260, bearing: -10))
-  expect expedition.dig(found.events, found.lost_seam[0])
+  expect expedition.dig(found.events, found.usual_targets[0])
   expect expedition.verdict()?.stars() == 3
 }
 

@@ -94,7 +94,8 @@ spec fn is_worth_playing(mine: Mine) -> Bool {
   face = mine.workings.face()
   has_room = 150_00 <= face.x <= 240_00
     and every at in mine.workings.tunnel { 55_00 <= at.y <= 150_00 }
-  has_gone = mine.lost_seam.size >= 30 and every at in mine.lost_seam { face.distance(at) >= 20_00 }
+  has_gone = mine.usual_targets.size >= 30
+    and every at in mine.usual_targets { face.distance(at) >= 20_00 }
   has_room and has_gone and every i in 0..mine.events.size {
     mine.likeness(mine.events[..i] + mine.events[i + 1..]) < 98_00
   }
@@ -106,8 +107,8 @@ fn is_good_puzzle(mine: Mine) -> Bool {
   face = mine.workings.face()
   150 * meter <= face.x <= 240 * meter
     and mine.workings.tunnel.all(at => 55 * meter <= at.y <= 150 * meter)
-    and mine.lost_seam.size >= 30
-    and mine.lost_seam.all(at => face.distance(at) >= 20 * meter)
+    and mine.usual_targets.size >= 30
+    and mine.usual_targets.all(at => face.distance(at) >= 20 * meter)
     and List.filled_by(mine.events.size, i => i).all(i => leaves_a_trace(mine, i))
 }
 

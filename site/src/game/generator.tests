@@ -33,7 +33,7 @@ test "every plot keeps more than one history in a hundred" {
 test "a thrust puts the seam above or below the old tunnel" {
   seed = each(1..6)
   found = generate(:thrust, seed)
-  expect found.lost_seam.any(at => at.x < found.workings.face().x)
+  expect found.usual_targets.any(at => at.x < found.workings.face().x)
 }
 
 test "a history is thrown out if any one of its events leaves next to no trace" {

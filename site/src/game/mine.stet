@@ -10,19 +10,20 @@ import ./path { cell }
 import ./workings { Workings, chamber, is_in_chamber, is_within }
 
 // Only `survey` can make one, so no generator can hand the player a seam that's out of reach.
+// `usual_targets` are the real history's, in a usual game.
 pub type Mine {
   pub readonly events: List<Event>,
   pub readonly workings: Workings,
-  pub readonly lost_seam: List<Point>,
+  pub readonly usual_targets: List<Point>,
 }
   // The old tunnel is in the seam all the way, and ends at a wall of some other stone.
   claim every at in @workings.tunnel { rock_at(@events, at) == Rock.seam }
   claim runs_east(@workings.tunnel)
   claim rock_at(@events, @workings.face().moved(50, 0)) is some(wall) and wall != Rock.seam
   // The seam goes on somewhere else, within a usual tunnel's reach.
-  claim not @lost_seam.is_empty()
-  claim @lost_seam == @workings.lost_seam(@events)
-  claim every at in @lost_seam {
+  claim not @usual_targets.is_empty()
+  claim @usual_targets == @workings.usual_targets(@events)
+  claim every at in @usual_targets {
     @workings.can_reach(at, :usual) and @workings.is_lost_seam(@events, at)
   }
 
@@ -49,9 +50,9 @@ pub proof fn lost_seam_is_new_seam(mine: Mine, theory: [Event], at: Point) {
 // Whether the real history gives such a game's tunnel somewhere to go. In about one mine in seven,
 // the lost seam is too far for a hard one.
 pub fn Mine.suits(self, difficulty: Difficulty) -> Bool {
-  claim result == any at in @lost_seam { @workings.can_reach(at, difficulty) }
+  claim result == any at in @usual_targets { @workings.can_reach(at, difficulty) }
 
-  difficulty == :usual or @lost_seam.any(at => @workings.can_reach(at, difficulty))
+  difficulty == :usual or @usual_targets.any(at => @workings.can_reach(at, difficulty))
 }
 
 // Whether this spot has the gold that the miners are after. Their own seam can taper on well past
@@ -59,11 +60,11 @@ pub fn Mine.suits(self, difficulty: Difficulty) -> Bool {
 // middle of the lost seam, as it can behind a dike.
 pub fn Mine.is_prize(self, at: Point) -> Bool {
   claim if result { @workings.is_lost_seam(@events, at) }
-  claim if @lost_seam.has(at) { result }
+  claim if @usual_targets.has(at) { result }
 
   @workings.is_lost_seam(@events, at)
     and (is_faulted_between(@events, @workings.face(), at)
-      or @lost_seam.any(middle => middle == at or @is_all_gold(path.between(at, middle))))
+      or @usual_targets.any(middle => middle == at or @is_all_gold(path.between(at, middle))))
 }
 
 fn Mine.is_all_gold(self, route: [Point]) -> Bool {
@@ -110,9 +111,9 @@ pub fn survey(events: [Event], hills: Hills) -> Mine? {
   if tunnel.is_empty() { return none }
   workings = Workings { hills, tunnel }
   if not is_other_stone(rock_at(events, next_east(workings.face()))) { return none }
-  lost_seam = workings.lost_seam(events)
-  if lost_seam.is_empty() { return none }
-  Mine { events, workings, lost_seam }
+  usual_targets = workings.usual_targets(events)
+  if usual_targets.is_empty() { return none }
+  Mine { events, workings, usual_targets }
 }
 
 fn follow_seam(events: [Event], hills: Hills) -> List<Point> {

@@ -14,16 +14,16 @@ test "the miners follow the seam over a fold" {
   expect mine.workings.face() == at(240, 100)
 }
 
-test "the lost seam is listed as far as a tunnel can go" {
+test "a usual game's targets follow the lost seam as far as its tunnel can go" {
   // 74 m across and 30 m down is 79.8 m.
-  expect dropped().lost_seam == List.filled_by(74, i => at(201 + i, 70))
+  expect dropped().usual_targets == List.filled_by(74, i => at(201 + i, 70))
 }
 
 test "a hard game's targets stop at 50 m" {
   // 40 m across and 30 m down is just 50 m.
   mine = dropped()
   expect mine.workings.targets(mine.events, :hard) == List.filled_by(40, i => at(201 + i, 70))
-  expect mine.workings.targets(mine.events, :usual) == mine.lost_seam
+  expect mine.workings.targets(mine.events, :usual) == mine.usual_targets
 }
 
 fn suits_hard(slip: Int) -> Bool { surveyed([:fault(200_00, 24_0, slip * meter)]).suits(:hard) }
@@ -102,12 +102,12 @@ fn expect_only_the_lost_seam_strikes(mine: Mine) {
   old_seam = joined_to(face, mine)
 
   // If the two touch, no answer fits both rules. README.md asks the owner about those rare cliffs.
-  if mine.lost_seam.any(spot => old_seam.has(spot)) { return }
+  if mine.usual_targets.any(spot => old_seam.has(spot)) { return }
   for spot in old_seam {
     if spot.x >= face.x { expect not mine.strikes(spot) }
   }
 
-  for spot in joined_to(mine.lost_seam[0], mine) {
+  for spot in joined_to(mine.usual_targets[0], mine) {
     is_clear_of_tunnel = mine.workings.tunnel_at(spot.x).distance(spot) > 8 * meter
     if is_clear_of_tunnel and mine.workings.can_reach(spot, :usual) { expect mine.strikes(spot) }
   }

@@ -46,7 +46,7 @@ fn written_out(played: Chapter, seed: Seed) -> Text {
     for setting in settings(event) { text.add(" {setting.value} ") }
   }
 
-  for at in found.lost_seam { text.add("{at.x},{at.y} ") }
+  for at in found.usual_targets { text.add("{at.x},{at.y} ") }
   for sample in resume(found, played, :usual, holes).cores.flat_map(core => core.samples) {
     text.add("{sample.at.x},{sample.at.y} {sample.rock?.name else "air"} ")
   }

@@ -44,6 +44,7 @@ pub fn Workings.can_reach(self, target: Point, difficulty: Difficulty) -> Bool {
   @hills.cover(target) and @face().squared_distance(target) <= difficulty.reach * difficulty.reach
 }
 
+// Lost seam is any gold that's clear of the old tunnel, in reach or not.
 pub fn Workings.is_lost_seam(self, events: [Event], at: Point) -> Bool {
   claim result == (rock_at(events, at) == Rock.seam and not is_within(8_00, @tunnel_at(at.x), at))
 
@@ -57,14 +58,14 @@ pub fn Workings.targets(self, theory: [Event], difficulty: Difficulty) -> List<P
     @can_reach(target, difficulty) and @is_lost_seam(theory, target)
   }
 
-  claim every at in @lost_seam(theory) { result.has(at) == @can_reach(at, difficulty) }
+  claim every at in @usual_targets(theory) { result.has(at) == @can_reach(at, difficulty) }
 
-  @lost_seam(theory).filter(at => @can_reach(at, difficulty))
+  @usual_targets(theory).filter(at => @can_reach(at, difficulty))
 }
 
-// The places within a usual tunnel's reach where these events put the middle of the lost seam, from
-// west to east.
-pub fn Workings.lost_seam(self, events: [Event]) -> List<Point> {
+// A usual game's targets: the places within its tunnel's reach where these events put the middle of
+// the lost seam, from west to east.
+pub fn Workings.usual_targets(self, events: [Event]) -> List<Point> {
   claim every at in result { @can_reach(at, :usual) and @is_lost_seam(events, at) }
 
   (face, reach) = (@face(), Difficulty.usual.reach)

@@ -31,7 +31,7 @@ test "every hard cliff has its lost seam within 50 m" {
   for _ in 0..30 {
     tab.click("Hard cliff")
     found = generator.generate(:wall, seed_of(tab))
-    expect found.lost_seam.any(at => found.workings.face().distance(at) <= 50_00)
+    expect found.usual_targets.any(at => found.workings.face().distance(at) <= 50_00)
     expect heading(tab).ends_with("Hard")
   }
 }
