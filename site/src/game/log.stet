@@ -1,9 +1,7 @@
-// What a geologist would note down about a core.
+// A core's log, which has a row for each stretch of one rock.
 import ../geology/point { Point, meter }
 import ../geology/rock { Rock }
-import ./contact { contacts }
 import ./core { Core }
-import ./runs
 
 // A slanted core flickers between two beds at their contact, in stretches thinner than this.
 const flicker = 2 * meter
@@ -75,40 +73,4 @@ fn ends_in_flicker(found: [Row], next: Rock?) -> Bool {
 // shown.
 fn depth_at(core: Core, index: Size) -> Int {
   core.samples[0].at.squared_distance(core.samples[index].at).isqrt()
-}
-
-// The beds from the core's start to its end.
-fn beds(core: Core) -> List<Rock> { beds_in(rows(core)) }
-
-// A dike isn't a bed, and a bed goes on beyond it.
-fn beds_in(logged: [Row]) -> List<Rock> {
-  rocks = logged.filter_map(row => row.rock).filter(rock => rock != :basalt)
-  runs.of(rocks).map(run => run.value)
-}
-
-// A log keeps some flickers, such as those of gold or beside a dike. So a thin row counts here only
-// if a fault or erosion may have cut it short.
-pub fn repeated(core: Core) -> List<Rock> {
-  cuts = contacts(core).filter(it => it.nature() is :fault | :erosion_or_fault).map(it => it.index)
-  counted =
-    rows(core).filter(row => row.thickness >= flicker or cuts.has(row.start) or cuts.has(row.end))
-  found = beds_in(counted)
-  Rock.all.reversed().filter(rock => found.count(bed => bed == rock) > 1)
-}
-
-// The beds that belong between the core's oldest and youngest, but aren't in its log.
-pub fn missing(core: Core) -> List<Rock> {
-  found = beds(core)
-  ages = found.map(rock => Int(rock))
-  (some(oldest), some(youngest)) = (ages.min(), ages.max()) else return []
-  Rock.all[oldest..youngest].reversed().filter(rock => not found.has(rock))
-}
-
-// Whether a point is within this distance of a core's line, and not beyond either of its ends.
-pub fn is_alongside(core: Core, at: Point, distance: Int) -> Bool {
-  line = core.path()
-  nearest = line.min_by(place => place.squared_distance(at)) else return false
-  nearest != line.first()
-    and nearest != line.last()
-    and nearest.squared_distance(at) <= distance * distance
 }

@@ -2,9 +2,10 @@
 import random
 import ../geology/event { Event }
 import ../geology/hills { Hills }
-import ../geology/point { meter }
+import ../geology/point { Point, meter }
+import ../geology/rock { Rock }
 import ./chapter { Chapter, Seed }
-import ./core { Core }
+import ./core { Core, Sample }
 import ./expedition { Expedition, given_cores }
 import ./generator { generate }
 import ./hole { Hole }
@@ -28,6 +29,22 @@ pub fn from_surface(x: Int, bearing: Int = 0) -> Hole {
 pub fn upright(played: Chapter, seed: Seed, places: [Int]) -> List<Core> {
   holes = places.map(x => from_surface(x))
   resume(generate(played, seed), played, :usual, holes).cores[given_cores..].list()
+}
+
+// A slanted core whose samples flicker at two of its contacts.
+pub fn flickering() -> Core {
+  resume(generate(:slope, 3), :slope, :usual, [from_surface(200, bearing: -50)]).cores[given_cores]
+}
+
+// An upright core with a sample of each of these rocks, half a meter apart.
+pub fn stacked(rocks: [Rock]) -> Core {
+  Core {
+    name: "A",
+    samples: List.filled_by(rocks.size, i => Sample {
+      at: Point { x: 0, y: 200_00 - 50 * i },
+      rock: rocks[i],
+    }),
+  }
 }
 
 pub data Riddled { mine: Mine, cores: List<Core> }

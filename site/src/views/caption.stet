@@ -1,7 +1,7 @@
 // A line above the cliff that names the rock under the pointer.
 import ../art/diggings { core_width }
+import ../game/core { Core }
 import ../game/film { Frame }
-import ../game/log
 import ../geology/dial { kind_of }
 import ../geology/history { rock_at }
 import ../geology/point { Point }
@@ -42,5 +42,14 @@ fn report(at: Point) -> Text {
 }
 
 fn is_in_sight(at: Point) -> Bool {
-  tunneling.is_revealed or drilling.cores.any(core => log.is_alongside(core, at, core_width / 2))
+  tunneling.is_revealed or drilling.cores.any(core => is_alongside(core, at, core_width / 2))
+}
+
+// Whether a point is within this distance of a core's line, and not beyond either of its ends.
+fn is_alongside(core: Core, at: Point, distance: Int) -> Bool {
+  line = core.path()
+  nearest = line.min_by(place => place.squared_distance(at)) else return false
+  nearest != line.first()
+    and nearest != line.last()
+    and nearest.squared_distance(at) <= distance * distance
 }

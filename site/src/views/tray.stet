@@ -1,6 +1,7 @@
 // The cores laid out side by side, and the key to their colors.
 import icons { Icon }
 import ../art/pigment
+import ../game/beds
 import ../game/core { Core, percent }
 import ../game/log
 import ../game/runs
@@ -31,8 +32,8 @@ view CoreCard(core: Core, index: Size) {
   live is_matched = core.is_matched_by(notebook.events)
   live is_open = logbook.open_index == index
   live logged = log.rows(core).map(row => words.rock_name(row.rock))
-  live missing = log.missing(core)
-  live repeated = log.repeated(core)
+  live missing = beds.missing(core)
+  live repeated = beds.repeated(core)
 
   <li class="core" class.matched={@is_matched}>
     <header>

@@ -44,9 +44,7 @@ pub view VerdictPanel(verdict: Verdict) {
   </div>
   <div class="onward">
     if session.chapter.next() is some(next) {
-      <a class="button primary" href={address.of(session.career.puzzle_in(next))}>
-        "Next chapter"
-      </a>
+      <a class="button primary" href={address.of(session.career.puzzle_in(next))}>"Next chapter"</a>
     }
     <button on.click={session.open_another_cliff(session.difficulty)}>"Another like this"</button>
   </div>
