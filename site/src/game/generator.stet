@@ -5,8 +5,7 @@ import random { Rng }
 import ../geology/dial { Dial, Kind, kind_of }
 import ../geology/event { Event }
 import ../geology/hills { Hills }
-import ../geology/history { rock_at }
-import ../geology/point { Point, cliff_height, cliff_width, degree, meter }
+import ../geology/point { cliff_width, degree, meter }
 import ./chapter { Chapter, Seed }
 import ./core { perfect }
 import ./mine { Mine }

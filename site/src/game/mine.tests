@@ -101,7 +101,7 @@ fn expect_only_the_lost_seam_strikes(mine: Mine) {
   face = mine.workings.face()
   old_seam = joined_to(face, mine)
 
-  // If the two touch, no answer fits both rules. README.md asks the owner about those rare cliffs.
+  // If the two touch, no answer fits both rules. Those rare cliffs are among README.md's limits.
   if mine.usual_targets.any(spot => old_seam.has(spot)) { return }
   for spot in old_seam {
     if spot.x >= face.x { expect not mine.strikes(spot) }

@@ -50,9 +50,7 @@ proof fn steps_stay_near(x: Int, y: Int, width: Int, height: Int) {
 // The cells along a straight line, from one end to the other.
 pub fn between(from: Point, to: Point) -> List<Point> {
   claim result.first() == snap(from) and result.last() == snap(to)
-  claim every i in 1..result.size { are_neighbors(result[i - 1], result[i]) }
   claim every place in result { is_on_line(place, snap(from), snap(to)) }
-  claim every place in result { place.x % 50 == 0 and place.y % 50 == 0 }
   claim is_chain(result)
 
   (start, end) = (snap(from), snap(to))

@@ -4,7 +4,6 @@
 import crc { crc32 }
 import ../geology/dial { kind_of, settings }
 import ../geology/event { Event }
-import ../geology/point { Point }
 import ./chapter { Chapter, Seed }
 import ./generator { generate }
 import ./hole { Hole }

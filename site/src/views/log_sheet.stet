@@ -3,7 +3,7 @@ import icons { Icon }
 import ../art/pigment
 import ../game/contact { Contact, Standing, contacts }
 import ../game/core { Core }
-import ../game/log { Row }
+import ../game/log
 import ../state/logbook
 import ../state/notebook
 import ./tie_list { TieList }
