@@ -14,43 +14,36 @@
   --good: #23703a;
   --font-heading: "Iowan Old Style", "Palatino Linotype", Palatino, Georgia, serif;
   --radius: 6px;
+
+  /* The sizes that the layouts, at the end of this sheet, are worked out from. */
+  --cliff-shape: 5 / 3; /* 400 m by 240, as in geology/point.stet */
+  --caption-height: 18px;
+  --masthead-height: 56px;
+  --page-margin: 20px;
+  --gutter: 20px;
+  --desk-width: 360px;
+  --log-width: 300px;
+  --log-clearance: 8px;
 }
 
 html, body { background: var(--paper); color: var(--ink); }
 
-/* The cliff is as wide as it can be while the cores still show below it. */
-.game {
-  max-width: calc(max(600px, (100dvh - 280px) * 5 / 3) + 420px);
-  margin: 0 auto;
-  padding: 0 20px 20px;
-}
-
-.masthead { display: flex; align-items: center; gap: 2px; min-height: 56px; }
+.masthead { display: flex; align-items: center; gap: 2px; min-height: var(--masthead-height); }
 .current-chapter { font-weight: 700; }
 .best { margin-inline-start: auto; padding-inline-start: 16px; color: #a66f00; }
 h1 { margin: 0 auto 0 0; font-size: 1.55rem; font-style: italic; }
 
-main {
-  display: grid;
-  grid-template-columns: minmax(0, 1fr) 360px;
-  grid-template-rows: auto 1fr;
-  gap: 10px 20px;
-}
-
-/* A touch on the cliff can't scroll the page, so the cliff never fills the window. */
 .plate {
   position: relative;
-  width: min(100%, (100dvh - 80px) * 5 / 3);
-  margin-inline: auto;
   border: 2px solid var(--ink);
-  border-top-width: 18px;
+  border-top-width: var(--caption-height);
   box-shadow: 0 3px 14px #2b211830;
 }
 
 canvas {
   display: block;
   width: 100%;
-  aspect-ratio: 5 / 3;
+  aspect-ratio: var(--cliff-shape);
   cursor: crosshair;
   touch-action: none;
   user-select: none;
@@ -59,13 +52,13 @@ canvas {
 /* The rig's flag can reach nearly to the top of the sky, so the caption goes in the frame. */
 .caption {
   position: absolute;
-  top: -18px;
+  top: calc(-1 * var(--caption-height));
   left: 50%;
   translate: -50%;
   margin: 0;
   color: var(--sheet);
   font-size: 0.8rem;
-  line-height: 18px;
+  line-height: var(--caption-height);
   white-space: nowrap;
   pointer-events: none;
 }
@@ -83,7 +76,7 @@ canvas {
 
 .evidence { display: grid; align-content: start; gap: 10px; }
 
-aside { grid-area: 1 / 2 / 3; display: flex; flex-direction: column; gap: 12px; min-width: 0; }
+aside { display: flex; flex-direction: column; gap: 12px; min-width: 0; }
 aside p, aside h2, aside h3 { margin: 0; }
 aside hgroup { display: grid; gap: 2px; }
 aside hgroup h2 { font-family: var(--font-heading); font-size: 1.5rem; }
@@ -166,64 +159,103 @@ aside hgroup p { color: var(--faded); }
 
 .toasts { --toasts-inset: auto auto 1rem 1rem; }
 
-/* A long theory scrolls in its panel, so that the cliff stays in sight. */
-@media (min-width: 861px) and (min-height: 600px) {
-  aside { max-height: calc(100dvh - 76px); }
-  .panel { overflow-y: auto; }
+/*
+ * The layouts. The cliff is .plate, the desk is <aside>, and .evidence has the log, the key and the
+ * tray. Every window starts from the two columns just below, and then gets only one of three blocks:
+ *
+ *   Large      at least 861 wide and 600 high
+ *   Upright    any other window that's no wider than it's high
+ *   Sideways   the rest
+ *
+ * `small_screen` in src/views/sight.stet repeats the limits of 860 and 599, so change both together.
+ */
+
+/* The cliff is as wide as it can be while 280px are left for the masthead, the key and the cores. */
+.game {
+  --widest-cliff: max(600px, (100dvh - 280px) * var(--cliff-shape));
+  --widest-page: calc(var(--widest-cliff) + var(--gutter) + var(--desk-width) + 2 * var(--page-margin));
+  max-width: var(--widest-page);
+  margin: 0 auto;
+  padding: 0 var(--page-margin) var(--page-margin);
 }
 
-/* On a phone the cliff stays in sight while the controls scroll under it. */
-@media (max-width: 860px) {
+main {
+  display: grid;
+  grid-template-columns: minmax(0, 1fr) var(--desk-width);
+  grid-template-rows: auto 1fr;
+  gap: 10px var(--gutter);
+}
+
+aside { grid-area: 1 / 2 / 3; }
+
+/* A touch on the cliff can't scroll the page, so it leaves the masthead's height, and 24px for its frame. */
+.plate { width: min(100%, (100dvh - var(--masthead-height) - 24px) * var(--cliff-shape)); margin-inline: auto; }
+
+/* Large. A long theory or log scrolls by itself, so that the cliff stays in sight. */
+@media (min-width: 861px) and (min-height: 600px) {
+  main { --below-masthead: calc(100dvh - var(--masthead-height) - var(--page-margin)); }
+  aside { max-height: var(--below-masthead); }
+  .panel { overflow-y: auto; }
+  main:has(.log) { height: var(--below-masthead); grid-template-rows: auto minmax(0, 1fr); }
+  .log { max-height: 100%; }
+
+  /* The log goes below the cliff, which keeps to 45% of the window's height. */
+  @media (max-width: 1199px) {
+    main:has(.log) .plate { width: min(100%, 45dvh * var(--cliff-shape)); }
+    main:has(.log) .evidence { display: flex; flex-direction: column; overflow-y: auto; }
+    .log { flex: none; }
+  }
+
+  /* The log has a column of its own, between the cliff and the desk. */
+  @media (min-width: 1200px) {
+    .game:has(.log) { max-width: calc(var(--widest-page) + var(--gutter) + var(--log-width)); }
+    main:has(.log) { position: relative; grid-template-columns: minmax(0, 1fr) var(--log-width) var(--desk-width); }
+    main:has(.log) aside { grid-column: 3; }
+    main:has(.log) .evidence { grid-area: 2 / 1; overflow-y: auto; }
+    .log { position: absolute; top: 0; right: calc(var(--desk-width) + var(--gutter)); width: var(--log-width); }
+  }
+}
+
+/* Upright. There's one column, and a log takes the room that's left below the cliff. */
+@media (max-width: 860px) and (orientation: portrait) {
+  /* The cliff's height at the window's whole width, and 16px more for its frame and a gap. */
+  html { --cliff-foot: calc(100vw / (var(--cliff-shape)) + 16px); }
   .game { padding: 0 10px 16px; }
   h1 { font-size: 1.05rem; }
   .masthead > button { padding-inline: 8px; }
   main { display: flex; flex-direction: column; }
-}
-
-@media (max-width: 860px), (max-height: 599px) {
   .caption { font-size: 0.62rem; }
+  .log { max-height: calc(100dvh - var(--cliff-foot) - var(--log-clearance)); }
+
+  /* The rest scrolls under the cliff, and comes into view below it. A lower window would have no room there for the verdict. */
+  @media (min-height: 420px) {
+    .plate { position: sticky; top: 0; z-index: 2; }
+    html { scroll-padding-top: var(--cliff-foot); }
+  }
 }
 
-/* Whatever is scrolled into view stops below it. A squat window has too little room there for the verdict. */
-@media (max-width: 860px) and (orientation: portrait) and (min-height: 420px) {
-  .plate { position: sticky; top: 0; z-index: 2; }
-  html { scroll-padding-top: calc(60vw + 16px); }
-}
+/* Sideways. The whole page scrolls, and a log goes beside the cliff if there's room. */
+@media (orientation: landscape) and ((max-width: 860px) or (max-height: 599px)) {
+  .caption { font-size: 0.62rem; }
 
-/* However far an open log is scrolled, the cliff stays in sight. On a phone, it goes under the cliff. */
-@media (max-width: 860px) and (orientation: portrait) {
-  .log { max-height: calc(100dvh - 60vw - 24px); }
-}
+  /* There's one column, as when upright. */
+  @media (max-width: 860px) {
+    .game { padding: 0 10px 16px; }
+    h1 { font-size: 1.05rem; }
+    .masthead > button { padding-inline: 8px; }
+    main { display: flex; flex-direction: column; }
+  }
 
-/* On a phone that's on its side, everything else scrolls past the cliff. In a narrower window, that would leave the cliff too small for its labels. */
-@media (orientation: landscape) and (min-width: 480px) and ((max-width: 860px) or (max-height: 599px)) {
-  main:has(.log) { display: grid; grid-template-columns: minmax(0, 1fr) minmax(290px, 40%); column-gap: 10px; }
-  main:has(.log) .plate { grid-area: 1 / 1 / 3; align-self: start; position: sticky; top: 0; }
-  main:has(.log) aside { grid-area: 1 / 2; }
-  .log { max-height: calc(100dvh - 8px); }
-}
+  /* With a log open, the rest scrolls past the cliff. A narrower window would leave the cliff too small for its labels. */
+  @media (min-width: 480px) {
+    main:has(.log) { display: grid; grid-template-columns: minmax(0, 1fr) minmax(290px, 40%); column-gap: 10px; }
+    main:has(.log) .plate { grid-area: 1 / 1 / 3; align-self: start; position: sticky; top: 0; }
+    main:has(.log) aside { grid-area: 1 / 2; }
+    .log { max-height: calc(100dvh - var(--log-clearance)); }
+  }
 
-/* On the smallest, the caption then needs two lines. */
-@media (orientation: landscape) and (480px <= width < 568px) {
-  main:has(.log) .caption { width: 100%; font-size: 8px; line-height: 9px; text-align: center; white-space: normal; }
-}
-
-/* In a larger window, it has the room that's left below the cliff. */
-@media (min-width: 861px) and (min-height: 600px) {
-  main:has(.log) { height: calc(100dvh - 76px); grid-template-rows: auto minmax(0, 1fr); }
-}
-
-@media (min-width: 861px) and (max-width: 1199px) and (min-height: 600px) {
-  main:has(.log) .plate { width: min(100%, 75dvh); }
-  main:has(.log) .evidence { display: flex; flex-direction: column; overflow-y: auto; }
-  .log { flex: none; max-height: 100%; }
-}
-
-/* In a wide one, it has a column of its own. */
-@media (min-width: 1200px) and (min-height: 600px) {
-  .game:has(.log) { max-width: calc(max(600px, (100dvh - 280px) * 5 / 3) + 740px); }
-  main:has(.log) { position: relative; grid-template-columns: minmax(0, 1fr) 300px 360px; }
-  main:has(.log) aside { grid-column: 3; }
-  main:has(.log) .evidence { grid-area: 2 / 1; overflow-y: auto; }
-  .log { position: absolute; top: 0; right: 380px; width: 300px; max-height: 100%; }
+  /* Over the smallest cliffs, the caption then needs two lines. */
+  @media (480px <= width < 568px) {
+    main:has(.log) .caption { width: 100%; font-size: 8px; line-height: calc(var(--caption-height) / 2); text-align: center; white-space: normal; }
+  }
 }

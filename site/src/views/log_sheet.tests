@@ -177,3 +177,13 @@ test "in any window, an open log and the whole cliff are in sight together" {
     tab.click("Close the log")
   }
 }
+
+test "with a log open, the cliff scrolls away only in the lowest and narrowest windows" {
+  set_time_limit(120s)
+  (width, height, stays) =
+    each((320, 419, false), (320, 420, true), (479, 320, false), (480, 320, true))
+  tab = open_on_phone(width, height)
+  tab.tap("Log of Shaft")
+  tab.scroll_by(css(".tray"), 0.0, 5000.0)
+  expect (tab.bounding_box(css(".plate")).y > -1.0) == stays
+}

@@ -3,7 +3,8 @@
 // focus falls to a panel, or when a press moves the control that has it.
 import browser
 
-// These are the windows in which style.css has the desk scroll with the page.
+// These are the windows in which the desk scrolls with the page: style.css's Upright and Sideways
+// layouts. The limits are repeated from there, so change both together.
 const small_screen = "(max-width: 860px), (max-height: 599px)"
 
 var is_button_down = false
