@@ -1,5 +1,5 @@
-import test_tabs { css, role }
-import ./helpers { dig, drill_at, open, set_meters, shows, steps }
+import test_tabs { css, role, wait }
+import ./helpers { dig, drill_at, open, set_meters, shows, steps, usual_wall }
 
 with test_tabs
 
@@ -63,6 +63,25 @@ test "the page leads from the first core to the tunnel" {
   set_meters(tab, "Slip", -44)
   tab.click("Plan the tunnel")
   expect tab.is_enabled("Dig the final tunnel")
+}
+
+test "README.md's example wins the first cliff, just as it's shown" {
+  set_time_limit(120s)
+  tab = open(usual_wall)
+  tab.click("Drill here")
+  wait(2s)
+  expect shows(tab, 260, 100 - 44, :seam)
+  tab.click("Explain the cores")
+  tab.click(css("button", text: "Fault"))
+  for _ in 0..24 { tab.press_in("Lean", "right") }
+
+  // A new fault has the east down 15 m.
+  for _ in 15..44 { tab.press_in("Slip", "left") }
+  expect steps(tab) == ["1. Fault at 211 m, leans 24° east, east down 44 m"]
+  expect tab.texts(css(".fit b")) == ["100%"]
+  for button in ["Plan the tunnel", "Dig the final tunnel", "Dig"] { tab.click(button) }
+  wait(5s)
+  expect tab.is_visible("Gold, just where you said!") and tab.count(css(".earned")) == 3
 }
 
 test "nothing goes wrong at the hands of someone who presses things at random" {

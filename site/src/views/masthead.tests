@@ -50,6 +50,12 @@ test "a random cliff isn't one that's fixed the other way" {
   expect (seed_of(tab) == first_drawn) == (is_fixed_hard == is_hard)
 }
 
+test "a random cliff isn't the one that's open" {
+  tab = open("/?chapter=wall&cliff={first_drawn}")
+  tab.click("New cliff")
+  expect seed_of(tab) != first_drawn
+}
+
 test "after a hard game, another like it is hard, and the next chapter isn't" {
   set_time_limit(120s)
   tab = open(hard_wall)
